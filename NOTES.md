@@ -1,0 +1,23 @@
+# Notes
+
+## Open questions about the spec
+1. **Which counters can "go backwards"?** Only reallocated sectors and power-on hours, which never
+   fall on one disk. A fall in either one means a new disk. Temperature falls on any cool day, and
+   pending sectors fall when a failing disk remaps them, so restarting on those would silence the
+   warning for the very disks that need it.
+2. **Where do past failures come from?** From a list of disks and dates that the operator keeps.
+   The model learns from the history's readings before those dates, so a shop starts by adding its
+   old counter files. There's no built-in model: without a failure and a survivor to learn from,
+   `predict` fails and says so, even for a disk that has its week of readings.
+3. **How soon is "soon"?** Within 30 days of a disk's latest reading, unless the operator chooses
+   another number.
+
+## Rules that must always hold
+1. A disk gets no prediction until it has readings from seven separate days.
+2. A disk has one reading per day. A second file for a day replaces the first, and leaves the other
+   days alone.
+3. When a disk's counters go backwards, its history starts again, and at no other time. A new disk
+   is never judged by the readings of the one that it replaced.
+4. Every prediction is a probability between 0 and 1.
+5. A disk is listed exactly when its probability is at or above the threshold.
+6. A bad file, a crash or a second run at the same time never damages the history.

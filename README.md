@@ -1,0 +1,3 @@
+# Disk Wear Predictor
+`diskwear` keeps a daily history of each disk's health counters, and lists the disks that are likely
+to fail soon.
