@@ -1,0 +1,42 @@
+import ./samples { day, header }
+
+fn parse_rows(rows: Str) -> CounterFile { parse("{header}{rows}", day(10)) }
+
+test "a file gives its day and each disk's counters" {
+  file = parse_rows("2020-01-03,sda,1,2,300,41\n2020-01-03,sdb,0,0,7,-5\n")
+  expect file.day == day(3)
+  expect file.disks.keys() == ["sda", "sdb"]
+  expect file.disks["sda"]
+    == Counters { reallocated_sectors: 1, pending_sectors: 2, power_on_hours: 300, temperature: 41 }
+  expect file.disks["sdb"].temperature == -5
+}
+
+test "the order of columns, other columns and spaces around cells don't matter" {
+  text = "temperature,model,power_on_hours,pending_sectors,reallocated_sectors,disk,date\r\n"
+    + "41,X9, 300,2,1, sda ,2020-01-03\r\n"
+  expect parse(text, day(10)) == parse_rows("2020-01-03,sda,1,2,300,41")
+}
+
+test "a file has one day, and one reading for each disk" {
+  expect parse_rows("") fails Problem.no_readings
+  expect parse_rows("2020-01-03,a,0,0,1,30\n2020-01-04,b,0,0,1,30") fails Problem.mixed_days(_, _)
+  expect parse_rows("2020-01-03,a,0,0,1,30\n2020-01-03,a,0,0,1,30") fails Problem.repeated_disk("a")
+}
+
+test "a file may be for tomorrow in UTC, but no later" {
+  expect parse_rows("2020-01-11,a,0,0,1,30").day == day(11)
+  expect parse_rows("2020-01-12,a,0,0,1,30") fails Problem.future_day(_)
+}
+
+test "a cell that isn't valid is refused, with its line" {
+  row = each(
+    "2020-02-30,a,0,0,1,30",
+    "2020-01-03, ,0,0,1,30",
+    "2020-01-03,a,-1,0,1,30",
+    "2020-01-03,a,0,,1,30",
+    "2020-01-03,a,0,0,99999999999999999999,30",
+    "2020-01-03,a,0,0,1,warm",
+  )
+
+  expect parse_rows(row) fails csv.RecordError { line: 2, .. }
+}

@@ -1,0 +1,9 @@
+// Values that several modules' tests share.
+import time { Date }
+
+pub const header = "date,disk,reallocated_sectors,pending_sectors,power_on_hours,temperature\n"
+
+// Day 1 is 2020-01-01.
+pub fn day(number: Int) -> Date {
+  Date { year: 2019, month: 12, day: 31 }.plus_days(number) else panic("tests use nearby days")
+}
