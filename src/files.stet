@@ -1,0 +1,70 @@
+// All of the program's file access. Each operation declares the file that it reads or writes.
+import bytes
+import io
+import time { Date }
+import ./counters { CounterFile }
+import ./history { History }
+
+pub data FileError { message: LogLine }
+
+pub FileError is Shown {
+  fn text(self) -> LogLine { @message }
+}
+
+port Files {
+  read_counters(file: Path, today_in_utc: Date) reads file within forever
+    -> ok(CounterFile) | failed(FileError)
+
+  add_to_history(file: Path, added: [CounterFile]) reads file, writes file, keeps within forever
+    -> ok | failed(FileError)
+}
+
+default Files = LocalFiles {}
+
+pub fn read_counters(file: Path, today_in_utc: Date) -> CounterFile {
+  match Files.read_counters(file, today_in_utc) {
+    :ok(counter_file) => counter_file
+    :failed(e) => fail e
+    :timed_out | :canceled | :malformed => fail NoAnswer {}
+  }
+}
+
+// Records all of the counter files or none. It creates the history if there isn't one, and takes
+// turns with other runs.
+pub fn add_to_history(file: Path, added: [CounterFile]) {
+  match Files.add_to_history(file, added) {
+    :ok => {}
+    :failed(e) => fail e
+    :timed_out | :canceled | :malformed => fail NoAnswer {}
+  }
+}
+
+type LocalFiles {}
+
+LocalFiles is Files {
+  fn read_counters(self, file: Path, today_in_utc: Date) -> Files.read_counters {
+    text = io.read_text(file) catch e { return :failed(FileError { message: "{e}" }) }
+    :ok(counters.parse(text, today_in_utc) catch e { return :failed(error_in(file, "{e}")) })
+  }
+
+  fn add_to_history(self, file: Path, added: [CounterFile]) -> Files.add_to_history {
+    io.update(file, contents => {
+      var history = if contents is some(saved) { decode_history(file, saved) } else { History() }
+      for counter_file in added { history.record(counter_file) }
+      bytes.encode(history)
+    }) catch e {
+      return :failed(FileError { message: "{e}" })
+    }
+
+    :ok
+  }
+}
+
+fn error_in(file: Path, problem: LogLine) -> FileError {
+  FileError { message: "{file.display()}: {problem}" }
+}
+
+fn decode_history(file: Path, saved: [u8]) -> History {
+  bytes.try_decode<History>(saved)
+    else fail error_in(file, "it isn't a history file, or it's damaged")
+}
