@@ -15,6 +15,8 @@ port Files {
   read_counters(file: Path, today_in_utc: Date) reads file within forever
     -> ok(CounterFile) | failed(FileError)
 
+  read_history(file: Path) reads file within forever -> ok(History) | failed(FileError)
+
   add_to_history(file: Path, added: [CounterFile]) reads file, writes file, keeps within forever
     -> ok | failed(FileError)
 }
@@ -24,6 +26,14 @@ default Files = LocalFiles {}
 pub fn read_counters(file: Path, today_in_utc: Date) -> CounterFile {
   match Files.read_counters(file, today_in_utc) {
     :ok(counter_file) => counter_file
+    :failed(e) => fail e
+    :timed_out | :canceled | :malformed => fail NoAnswer {}
+  }
+}
+
+pub fn read_history(file: Path) -> History {
+  match Files.read_history(file) {
+    :ok(history) => history
     :failed(e) => fail e
     :timed_out | :canceled | :malformed => fail NoAnswer {}
   }
@@ -45,6 +55,12 @@ LocalFiles is Files {
   fn read_counters(self, file: Path, today_in_utc: Date) -> Files.read_counters {
     text = io.read_text(file) catch e { return :failed(FileError { message: "{e}" }) }
     :ok(counters.parse(text, today_in_utc) catch e { return :failed(error_in(file, "{e}")) })
+  }
+
+  fn read_history(self, file: Path) -> Files.read_history {
+    :ok(decode_history(file, io.read(file)) catch e {
+      return :failed(FileError { message: "{e}" })
+    })
   }
 
   fn add_to_history(self, file: Path, added: [CounterFile]) -> Files.add_to_history {

@@ -2,6 +2,7 @@
 import bytes { Bytes }
 import time { Date }
 import ./counters { CounterFile, Counters, DiskName }
+import ./lives { Life, Reading }
 
 // The readings of replaced disks are kept, since the model learns from them, and since a corrected
 // file may show that a disk wasn't replaced after all.
@@ -22,3 +23,34 @@ pub fn History.record(edit self, file: CounterFile) {
 
   @days[file.day] = file.disks
 }
+
+// Returns every name that has a reading, in order.
+pub fn History.disk_names(self) -> List<DiskName> {
+  claim every _, disks in @days {
+    every name, _ in disks { result.has(name) }
+  }
+
+  var names = Set<DiskName>()
+  for _, disks in @days { names.extend(disks.keys()) }
+  names.keys().sorted()
+}
+
+pub fn History.readings_of(self, name: DiskName) -> List<Reading> {
+  claim lives.is_one_a_day(result)
+
+  // These are the readings that were recorded under this name, and all of them.
+  claim every reading in result { @days.get(reading.day)?.get(name) == reading.counters }
+  claim every day, disks in @days {
+    if disks.has(name) { result.any(reading => reading.day == day) }
+  }
+
+  days = @days.keys().sorted()
+  prove every j in 0..days.size {
+    every i in 0..j { days[i] < days[j] }
+  }
+
+  days.filter_map(day => Reading { day, counters: try @days[day].get(name) })
+}
+
+// Returns the disks that have had this name, oldest first. The last is the one that has it now.
+pub fn History.lives_of(self, name: DiskName) -> List<Life> { lives.split(@readings_of(name)) }

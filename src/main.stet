@@ -3,6 +3,7 @@ import cli
 import io
 import time
 import ./files
+import ./report
 
 // Keeps a daily history of each disk's health, and lists the disks that are likely to fail soon.
 data Options {
@@ -12,6 +13,7 @@ data Options {
 
 type Command =
   | add(files: CounterPaths)  // add counter files to the history
+  | disks                     // show how many days of readings each disk has
 
 type CounterPaths = List<cli.File> where it.size > 0
 
@@ -26,6 +28,7 @@ fn add(history_path: Path, counter_paths: [cli.File]) {
 fn run(options: Options) {
   match options.command {
     :add(counter_paths) => add(options.history.path(), counter_paths)
+    :disks => io.write_stdout(report.disks(files.read_history(options.history.path())))
   }
 }
 

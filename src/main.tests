@@ -40,6 +40,22 @@ test "a second file for a day replaces the first" with scenarios {
   })
 }
 
+test "disks shows each disk's history, which starts again if it's replaced" with scenarios {
+  with_tool(() => {
+    expect diskwear("disks") == failure(`"history": no such file or folder`)
+
+    write_file("third.csv", "{header}2020-01-03,a,5,0,72,30\n2020-01-03,b,0,0,3,30\n")
+    expect diskwear("add third.csv first.csv second.csv") == CommandResult {}
+    expected = """
+      DISK  DAYS  FIRST READ  LAST READ
+      a        3  2020-01-01  2020-01-03
+      b        1  2020-01-03  2020-01-03
+
+      """
+    expect diskwear("disks") == CommandResult { stdout: expected }
+  })
+}
+
 test "if one file is bad, none is added" with scenarios {
   with_tool(() => {
     write_file("empty.csv", header)
@@ -70,6 +86,6 @@ test "whatever fails, the history is the old one or the new one" with scenarios 
 }
 
 test "two runs at once act as if one ran after the other" with scenarios {
-  other = each("add second.csv", "add corrected.csv")
+  other = each("add second.csv", "add corrected.csv", "disks")
   with_tool(() => check_concurrent("--history history add first.csv", "--history history {other}"))
 }

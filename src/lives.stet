@@ -1,0 +1,58 @@
+// One name may stand for several physical disks, as each is replaced. A Life is one of them.
+import time { Date }
+import ./counters { Counters }
+
+pub data Reading { day: Date, counters: Counters }
+
+pub type Life { pub readonly readings: List<Reading> }
+  claim @readings.size > 0
+  claim is_one_a_day(@readings)
+  // A life never mixes the readings of a disk with those of its replacement.
+  claim every i in 1..@readings.size { not has_fallen(@readings[i - 1], @readings[i]) }
+
+// The readings are oldest first, and no two are from the same day.
+pub spec fn is_one_a_day(readings: [Reading]) -> Bool {
+  every j in 0..readings.size {
+    every i in 0..j { readings[i].day < readings[j].day }
+  }
+}
+
+spec fn has_fallen(earlier: Reading, later: Reading) -> Bool {
+  earlier.counters.power_on_hours > later.counters.power_on_hours
+    or earlier.counters.reallocated_sectors > later.counters.reallocated_sectors
+}
+
+// Temperature and pending sectors don't count, since they rise and fall on one disk.
+fn is_replaced(earlier: Counters, later: Counters) -> Bool {
+  later.reallocated_sectors < earlier.reallocated_sectors
+    or later.power_on_hours < earlier.power_on_hours
+}
+
+pub fn Life.first(self) -> Reading { @readings[0] }
+
+pub fn Life.latest(self) -> Reading { @readings[@readings.size - 1] }
+
+// Divides the readings that share a name into lives, oldest first.
+pub fn split(readings: [Reading]) -> List<Life> {
+  proved require is_one_a_day(readings)
+
+  // No reading is lost, added or moved.
+  claim result.flat_map(life => life.readings) == readings
+
+  // A history only starts again where a counter has gone backwards.
+  claim every i in 1..result.size { has_fallen(result[i - 1].latest(), result[i].first()) }
+
+  var lives = List<Life>(), start = 0
+  for at, reading in readings {
+    invariant start <= at and (start < readings.size or at == readings.size)
+    invariant at < readings.size or start == at
+    invariant lives.flat_map(life => life.readings) == readings[..start]
+
+    next = readings.get(at + 1)
+    if next is some(later) and not is_replaced(reading.counters, later.counters) { continue }
+    lives.push(Life { readings: readings[start..at + 1] })
+    start = at + 1
+  }
+
+  lives
+}
