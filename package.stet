@@ -5,3 +5,5 @@ limits src/main.stet
   may read args
   may edit $--history
   only src/files may use files
+
+foreign src/model sandboxed

@@ -1,0 +1,1 @@
+# The model uses only Python's standard library.
