@@ -35,20 +35,23 @@ pub Problem is Shown {
       :no_readings => "it has no readings"
       :mixed_days(one, other) => "it has readings for both {one} and {other}"
       :repeated_disk(disk) => "it has two readings for {disk}"
-      :future_day(day) => "its date, {day}, is in the future"
+      :future_day(day) => "the date {day} is in the future"
     }
   }
 }
 
-// A file from the future would stay the latest for good. Its counters would soon be behind those of
-// the real days, so every disk would look newly replaced, and none would get a prediction. One day
-// is allowed, since the collector's time zone may be ahead of UTC.
-fn is_in_future(day: Date, today_in_utc: Date) -> Bool { time.days_between(today_in_utc, day) > 1 }
+// One day ahead is allowed, since the shop's time zone may be ahead of UTC.
+pub fn refuse_future(day: Date, today_in_utc: Date) {
+  if time.days_between(today_in_utc, day) > 1 { fail Problem.future_day(day) }
+}
 
 pub fn parse(text: Str, today_in_utc: Date) -> CounterFile {
   rows = csv.decode<Row>(text, ',', csv.RecordOptions { trim_cells: true })
   day = rows.first()?.date else fail Problem.no_readings
-  if is_in_future(day, today_in_utc) { fail Problem.future_day(day) }
+
+  // A file from the future would stay the latest for good. Its counters would soon be behind those
+  // of the real days, so every disk would look newly replaced, and none would get a prediction.
+  refuse_future(day, today_in_utc)
 
   var disks = Map<DiskName, Counters>()
   for row in rows {

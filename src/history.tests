@@ -1,14 +1,4 @@
-import ./samples { counters_of, day }
-
-// Adds one file for each item, which has just the disk "a".
-fn history_of(files: [(Int, Counters)]) -> History {
-  var history = History()
-  for (number, reading) in files {
-    history.record(CounterFile { day: day(number), disks: Map.of_pairs([("a", reading)]) })
-  }
-
-  history
-}
+import ./samples { counters_of, history_of }
 
 fn life_sizes(files: [(Int, Counters)]) -> List<Int> {
   history_of(files).lives_of("a").map(life => Int(life.readings.size))

@@ -62,7 +62,7 @@ test "if one file is bad, none is added" with scenarios {
     write_file("future.csv", "{header}2999-01-01,a,0,0,24,30\n")
     expect diskwear("add first.csv empty.csv") == failure(`"empty.csv": it has no readings`)
     expect diskwear("add first.csv future.csv")
-      == failure(`"future.csv": its date, 2999-01-01, is in the future`)
+      == failure(`"future.csv": the date 2999-01-01 is in the future`)
     expect diskwear("add first.csv x.csv") == failure(`"x.csv": no such file or folder`)
     expect read_file_bytes("history") is none
   })

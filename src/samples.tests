@@ -1,6 +1,7 @@
 // Values that several modules' tests share.
 import time { Date }
-import ./counters { Count, Counters }
+import ./counters { Count, CounterFile, Counters }
+import ./history { History }
 
 pub const header = "date,disk,reallocated_sectors,pending_sectors,power_on_hours,temperature\n"
 
@@ -21,4 +22,14 @@ pub fn counters_of(
     power_on_hours: hours,
     temperature,
   }
+}
+
+// Adds one file for each item, which has just the disk "a".
+pub fn history_of(files: [(Int, Counters)]) -> History {
+  var history = History()
+  for (number, reading) in files {
+    history.record(CounterFile { day: day(number), disks: Map.of_pairs([("a", reading)]) })
+  }
+
+  history
 }

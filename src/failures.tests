@@ -1,0 +1,11 @@
+import ./samples { day }
+
+test "the list has a date and a disk in each row, and may be empty" {
+  expect parse("disk,date,note\nsda, 2020-01-03,clicking\n", day(10))
+    == [DiskFailure { date: day(3), disk: "sda" }]
+  expect parse("date,disk\n", day(10)) == []
+}
+
+test "a failure in the future is refused" {
+  expect parse("date,disk\n2200-01-03,sda\n", day(10)) fails counters.Problem.future_day(_)
+}
