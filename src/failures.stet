@@ -31,3 +31,13 @@ pub fn day_of(failures: [DiskFailure], name: DiskName, lives: [Life], at: Size) 
 
   own.map(failure => failure.date).min()
 }
+
+// Whether the disk that has this name now has failed, and hasn't been read since. One that goes on
+// reporting after its failure is still in use, so it still needs predictions.
+pub fn is_gone(failures: [DiskFailure], name: DiskName, life: Life) -> Bool {
+  failures.any(
+    failure => failure.disk == name
+      and failure.date > life.first().day
+      and failure.date >= life.latest().day
+  )
+}

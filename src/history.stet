@@ -52,5 +52,25 @@ pub fn History.readings_of(self, name: DiskName) -> List<Reading> {
   days.filter_map(day => Reading { day, counters: try @days[day].get(name) })
 }
 
-// Returns the disks that have had this name, oldest first. The last is the one that has it now.
+// Returns the disks that have had this name, oldest first.
 pub fn History.lives_of(self, name: DiskName) -> List<Life> { lives.split(@readings_of(name)) }
+
+// Returns the disk that has this name now.
+pub fn History.current_life(self, name: DiskName) -> Life {
+  spec readings = @readings_of(name)
+  spec start = readings.size - result.readings.size
+
+  // It has the latest readings, back to the last time that a counter went backwards.
+  claim start >= 0 and result.readings == readings[start..]
+  claim start == 0 or lives.has_fallen(readings[start - 1], readings[start])
+
+  all = @lives_of(name)
+  prove if all.size > 1 {
+    readings
+      == all[..all.size - 2].flat_map(life => life.readings)
+        + all[all.size - 2].readings
+        + all[all.size - 1].readings
+  }
+
+  all.last() else panic("a name comes from a reading")
+}

@@ -17,7 +17,7 @@ pub spec fn is_one_a_day(readings: [Reading]) -> Bool {
   }
 }
 
-spec fn has_fallen(earlier: Reading, later: Reading) -> Bool {
+pub spec fn has_fallen(earlier: Reading, later: Reading) -> Bool {
   earlier.counters.power_on_hours > later.counters.power_on_hours
     or earlier.counters.reallocated_sectors > later.counters.reallocated_sectors
 }

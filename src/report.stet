@@ -6,8 +6,7 @@ import ./history { History }
 pub fn disks(history: History) -> Text {
   var rows: List<List<Text>> = [["DISK", "DAYS", "FIRST READ", "LAST READ"]]
   for name in history.disk_names() {
-    lives = history.lives_of(name)
-    life = lives.last() else panic("a name comes from a reading")
+    life = history.current_life(name)
     rows.push([name, "{life.readings.size}", "{life.first().day}", "{life.latest().day}"])
   }
 

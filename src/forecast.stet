@@ -1,0 +1,93 @@
+// Decides which disks get a prediction, asks the model for each, and picks the ones to list.
+import time { Date }
+import ./counters { DiskName }
+import ./failures { DiskFailure }
+import ./history { History }
+import ./model { Model }
+import ./training { Horizon }
+import ./week
+
+pub type Probability = F64 where 0.0 <= it <= 1.0, "has to be from 0 to 1"
+
+pub data Prediction { disk: DiskName, last_read: Date, probability: Probability }
+
+// A disk that's `waiting` doesn't have its week of readings yet. One that's `gone` is on the list
+// of failures, and hasn't been read since.
+pub type Standing = ready | waiting | gone
+
+pub type Untrainable = no_failures(Horizon) | no_survivors(Horizon)
+
+pub Untrainable is Shown {
+  fn text(self) -> LogLine {
+    match self {
+      :no_failures(days) =>
+        "can't train: no listed failure came within {days} days of a week of readings"
+      :no_survivors(days) =>
+        "can't train: no disk is known to have lasted {days} days after its first week of readings"
+    }
+  }
+}
+
+pub fn standing(history: History, past: [DiskFailure], name: DiskName) -> Standing {
+  life = history.current_life(name)
+  if failures.is_gone(past, name, life) { return :gone }
+  if life.readings.size < week.days { :waiting } else { :ready }
+}
+
+pub fn predict(history: History, past: [DiskFailure], horizon: Horizon) -> List<Prediction> {
+  // No disk gets a prediction before its seventh day of readings since it was replaced.
+  claim if succeeds {
+    every prediction in result { history.current_life(prediction.disk).readings.size >= 7 }
+  }
+
+  // From then on it always gets one, unless it's listed as having failed since it was last read.
+  claim if succeeds {
+    every name in history.disk_names() {
+      history.current_life(name).readings.size < 7
+        or past.any(
+          failure => failure.disk == name
+            and failure.date >= history.current_life(name).latest().day
+        )
+        or result.any(prediction => prediction.disk == name)
+    }
+  }
+
+  ready = history.disk_names().filter(name => standing(history, past, name) is :ready)
+  if ready.is_empty() { return [] }
+
+  model = train(history, past, horizon)
+  var predictions = List<Prediction>()
+  for at, name in ready {
+    invariant predictions.map(prediction => prediction.disk) == ready[..at]
+
+    life = history.current_life(name)
+    probability = to_four_places(model.score(week.summarize(life.readings)))
+    predictions.push(Prediction { disk: name, last_read: life.latest().day, probability })
+  }
+
+  predictions
+}
+
+fn train(history: History, past: [DiskFailure], horizon: Horizon) -> Model {
+  examples = training.examples(history, past, horizon)
+  if not examples.any(example => example.failed_soon) { fail Untrainable.no_failures(horizon) }
+  if examples.all(example => example.failed_soon) { fail Untrainable.no_survivors(horizon) }
+  Model.train(examples)
+}
+
+// The number that's compared with the threshold has to be the one that's printed, or a disk could
+// be shown at 0.5000 and still be left off the list for 0.5.
+fn to_four_places(score: Probability) -> Probability { (score * 10_000.0).round() / 10_000.0 }
+
+// Returns the disks to list, likeliest to fail first.
+pub fn listed(predictions: [Prediction], threshold: Probability) -> List<Prediction> {
+  claim every prediction in predictions {
+    result.has(prediction) == (prediction.probability >= threshold)
+  }
+
+  claim every prediction in result { predictions.has(prediction) }
+
+  predictions
+    .filter(prediction => prediction.probability >= threshold)
+    .sorted_by(prediction => -prediction.probability)
+}
