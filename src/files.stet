@@ -3,6 +3,7 @@ import bytes
 import io
 import time { Date }
 import ./counters { CounterFile }
+import ./failures { DiskFailure }
 import ./history { History }
 
 pub data FileError { message: LogLine }
@@ -15,6 +16,9 @@ port Files {
   read_counters(file: Path, today_in_utc: Date) reads file within forever
     -> ok(CounterFile) | failed(FileError)
 
+  read_failures(file: Path, today_in_utc: Date) reads file within forever
+    -> ok(List<DiskFailure>) | failed(FileError)
+
   read_history(file: Path) reads file within forever -> ok(History) | failed(FileError)
 
   add_to_history(file: Path, added: [CounterFile]) reads file, writes file, keeps within forever
@@ -26,6 +30,14 @@ default Files = LocalFiles {}
 pub fn read_counters(file: Path, today_in_utc: Date) -> CounterFile {
   match Files.read_counters(file, today_in_utc) {
     :ok(counter_file) => counter_file
+    :failed(e) => fail e
+    :timed_out | :canceled | :malformed => fail NoAnswer {}
+  }
+}
+
+pub fn read_failures(file: Path, today_in_utc: Date) -> List<DiskFailure> {
+  match Files.read_failures(file, today_in_utc) {
+    :ok(past) => past
     :failed(e) => fail e
     :timed_out | :canceled | :malformed => fail NoAnswer {}
   }
@@ -55,6 +67,11 @@ LocalFiles is Files {
   fn read_counters(self, file: Path, today_in_utc: Date) -> Files.read_counters {
     text = io.read_text(file) catch e { return :failed(FileError { message: "{e}" }) }
     :ok(counters.parse(text, today_in_utc) catch e { return :failed(error_in(file, "{e}")) })
+  }
+
+  fn read_failures(self, file: Path, today_in_utc: Date) -> Files.read_failures {
+    text = io.read_text(file) catch e { return :failed(FileError { message: "{e}" }) }
+    :ok(failures.parse(text, today_in_utc) catch e { return :failed(error_in(file, "{e}")) })
   }
 
   fn read_history(self, file: Path) -> Files.read_history {

@@ -3,7 +3,9 @@ import cli
 import io
 import time
 import ./files
+import ./forecast { Probability }
 import ./report
+import ./training { Horizon }
 
 // Keeps a daily history of each disk's health, and lists the disks that are likely to fail soon.
 data Options {
@@ -14,10 +16,21 @@ data Options {
 type Command =
   | add(files: CounterPaths)  // add counter files to the history
   | disks                     // show how many days of readings each disk has
+  | predict(Predict)          // list the disks that are likely to fail soon
+
+data Predict {
+  failures: cli.File,      // the list of past failures to learn from
+  threshold: Probability,  // list the disks with at least this probability
+  within: Horizon = 30,    // how many days ahead counts as soon
+}
 
 type CounterPaths = List<cli.File> where it.size > 0
 
 Options is cli.Cli { history as "--history FILE", command as "COMMAND" }
+
+Predict is cli.Cli {
+  failures as "--failures FILE", threshold as "--threshold P", within as "--within DAYS"
+}
 
 fn add(history_path: Path, counter_paths: [cli.File]) {
   today = time.date(Clock.now())
@@ -25,10 +38,20 @@ fn add(history_path: Path, counter_paths: [cli.File]) {
   files.add_to_history(history_path, added)
 }
 
+fn predict(history_path: Path, options: Predict) {
+  history = files.read_history(history_path)
+  past = files.read_failures(options.failures.path(), time.date(Clock.now()))
+  for warning in report.warnings(history, past) { Log.line("diskwear: {warning}") }
+
+  predictions = forecast.predict(history, past, options.within)
+  io.write_stdout(report.predictions(forecast.listed(predictions, options.threshold)))
+}
+
 fn run(options: Options) {
   match options.command {
     :add(counter_paths) => add(options.history.path(), counter_paths)
     :disks => io.write_stdout(report.disks(files.read_history(options.history.path())))
+    :predict(choices) => predict(options.history.path(), choices)
   }
 }
 

@@ -89,3 +89,85 @@ test "two runs at once act as if one ran after the other" with scenarios {
   other = each("add second.csv", "add corrected.csv", "disks")
   with_tool(() => check_concurrent("--history history add first.csv", "--history history {other}"))
 }
+
+// Adds days 1 to `last`. The disk "dead" fails on day 10, and "worn" goes the same way from day 8.
+fn add_shop(last: Size) {
+  write_file("failures.csv", "date,disk\n{day(10)},dead\n")
+  for number in 1..=last {
+    var text = "{header}{day(number)},sound,0,0,{24 * number},35\n"
+    if number < 10 {
+      text.add("{day(number)},dead,{40 * number},8,{24 * number},35\n")
+    }
+
+    if number >= 8 {
+      text.add("{day(number)},worn,{40 * (number - 7)},8,{24 * number},35\n")
+    }
+
+    write_file("night.csv", text)
+    expect diskwear("add night.csv") == CommandResult {}
+  }
+}
+
+fn predict_at(threshold: Str) -> CommandResult {
+  diskwear("predict --failures failures.csv --within 3 --threshold {threshold}")
+}
+
+// Returns the first two cells of each row below the heading.
+fn cells(result: CommandResult) -> List<(Text, Text)> {
+  expect result.exit_code == 0
+  lines = result.stdout.lines()
+  lines[min(1, lines.size)..].map(line => {
+    words = line.words().list()
+    (Text(words[0]), Text(words[1]))
+  })
+}
+
+test "a worn disk is listed on its seventh day, and a warning covers the days before"
+    with scenarios {
+  with_tool(() => {
+    add_shop(13)
+    expect predict_at("0.5")
+      == CommandResult { stderr: "diskwear: disks still waiting for 7 days of readings: 1\n" }
+
+    // Plain gradient descent on the same eight examples gives this probability too.
+    add_shop(14)
+    expected = """
+      DISK  PROBABILITY  LAST READ
+      worn       0.9623  2020-01-14
+
+      """
+    expect predict_at("0.5") == CommandResult { stdout: expected }
+  })
+}
+
+test "a disk is listed at the probability that's printed for it, and not above" with scenarios {
+  with_tool(() => {
+    add_shop(14)
+    all = cells(predict_at("0"))
+    expect all.map(row => row.0) == ["worn", "sound"]
+    for at, (_, probability) in all {
+      expect cells(predict_at(probability)) == all[..at + 1]
+      expect cells(predict_at("{probability}00001")) == all[..at]
+    }
+  })
+}
+
+test "predict says why it can't train, and points out a failure that matches no disk"
+    with scenarios {
+  with_tool(() => {
+    add_shop(14)
+    write_file("failures.csv", "date,disk\n2020-01-10,daed\n")
+    expect predict_at("0.5") == failure(
+      "\"daed\" has no readings before its failure on 2020-01-10\n"
+        + "diskwear: can't train: no listed failure came within 3 days of a week of readings"
+    )
+  })
+}
+
+test "a threshold has to be a probability" with scenarios {
+  threshold = each("-0.1", "1.01", "nan", "50%")
+  with_tool(() => {
+    result = predict_at(threshold)
+    expect result.exit_code == 2 and result.stdout == "" and result.stderr.contains("--threshold")
+  })
+}

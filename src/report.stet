@@ -1,6 +1,9 @@
 // Lays out what the commands print.
 import unicode
+import ./failures { DiskFailure }
+import ./forecast { Prediction }
 import ./history { History }
+import ./week
 
 // Shows how much history each disk has, since it was last replaced.
 pub fn disks(history: History) -> Text {
@@ -11,4 +14,32 @@ pub fn disks(history: History) -> Text {
   }
 
   unicode.format_table(rows, [:left, :right])
+}
+
+// An empty list has no heading, so that cron only sends mail when there's something to say.
+pub fn predictions(listed: [Prediction]) -> Text {
+  if listed.is_empty() { return "" }
+
+  var rows: List<List<Text>> = [["DISK", "PROBABILITY", "LAST READ"]]
+  for prediction in listed {
+    rows.push([prediction.disk, prediction.probability.to_fixed(4), "{prediction.last_read}"])
+  }
+
+  unicode.format_table(rows, [:left, :right])
+}
+
+// Says what the predictions leave out, so that silence isn't taken for good health.
+pub fn warnings(history: History, past: [DiskFailure]) -> List<LogLine> {
+  var lines = List<LogLine>()
+  for failure in past {
+    if history.readings_of(failure.disk).any(reading => reading.day < failure.date) { continue }
+    lines.push("{failure.disk} has no readings before its failure on {failure.date}")
+  }
+
+  waiting = history.disk_names().count(name => forecast.standing(history, past, name) is :waiting)
+  if waiting > 0 {
+    lines.push("disks still waiting for {week.days} days of readings: {waiting}")
+  }
+
+  lines
 }
