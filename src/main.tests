@@ -171,3 +171,70 @@ test "a threshold has to be a probability" with scenarios {
     expect result.exit_code == 2 and result.stdout == "" and result.stderr.contains("--threshold")
   })
 }
+
+// A generated file, and what happens to the disks "a" and "b" in it.
+data Night { number: NightNumber, a: Step, b: Step }
+type NightNumber = Int where 1 <= it <= 12
+type Step = normal | cooler | missing | hours_reset | sectors_reset
+
+// Returns the reallocated sectors and the power-on hours.
+fn wear(number: Int, step: Step) -> (Int, Int) {
+  (if step is :sectors_reset { 0 } else { number }, if step is :hours_reset { 0 } else { number })
+}
+
+// Works out from the spec's words the days in a disk's history, latest first.
+fn days_kept(nights: [Night], step_of: fn(Night) -> Step) -> List<Int> {
+  var days = List<Int>(), later = (99, 99)
+  for number in reverse 1..13 {
+    step = step_of(nights.last_where(night => night.number == number) else continue)
+    if step is :missing { continue }
+    (sectors, hours) = wear(number, step)
+    if sectors > later.0 or hours > later.1 { break }
+    days.push(number)
+    later = (sectors, hours)
+  }
+
+  days
+}
+
+test "late, repeated and reset readings match a simple model" (changes: List<Night>)
+    with scenarios {
+  nights = List.filled_by(8, i => Night { number: i + 3, a: :normal, b: :normal }) + changes
+  with_tool(() => {
+    // The model learns from "dead" and "sound", which are in every file.
+    write_file("failures.csv", "date,disk\n{day(13)},dead\n")
+    var command = "add"
+    for at, night in nights {
+      var text = header + "{day(night.number)},dead,9,9,9,35\n{day(night.number)},sound,0,0,9,35\n"
+      for (name, step) in [("a", night.a), ("b", night.b)] {
+        if step is :missing { continue }
+        (sectors, hours) = wear(night.number, step)
+        gauge = if step is :cooler { 0 } else { 40 }
+        text.add("{day(night.number)},{name},{sectors},{gauge},{hours},{gauge}\n")
+      }
+
+      write_file("{at}.csv", text)
+      command.add(" {at}.csv")
+    }
+
+    expect diskwear(command) == CommandResult {}
+    shown = cells(diskwear("disks"))
+    predicted = cells(predict_at("0"))
+    for (name, days) in [("a", days_kept(nights, n => n.a)), ("b", days_kept(nights, n => n.b))] {
+      expected: List<Text> = if days.is_empty() { [] } else { ["{days.size}"] }
+      expect shown.filter(row => row.0 == name).map(row => row.1) == expected
+      expect predicted.count(row => row.0 == name) == if days.size >= 7 { 1 } else { 0 }
+    }
+  })
+}
+
+test "a prediction made while a file is added is from before it or after it" with scenarios {
+  with_tool(() => {
+    add_shop(14)
+    write_file("night.csv", "{header}{day(14)},sound,0,0,336,35\n")
+    check_concurrent(
+      "--history history add night.csv",
+      "--history history predict --failures failures.csv --within 3 --threshold 0",
+    )
+  })
+}
