@@ -21,3 +21,23 @@
 4. Every prediction is a probability between 0 and 1.
 5. A disk is listed exactly when its probability is at or above the threshold.
 6. A bad file, a crash or a second run at the same time never damages the history.
+
+## Other rules
+- The seven days needn't be in a row. The model sees a disk's last seven readings.
+- A disk that's missing from a day's second file loses that day's reading.
+- Of two files for one day in the same `add`, the later argument wins.
+- Replacements are found in the order of the days, not of the files' arrival, so a corrected file
+  undoes a replacement that a bad one suggested.
+- A counter file is bad if it has no rows, two dates, the same disk twice, or a blank or invalid cell.
+- A date in either kind of file may be at most one day after today in UTC.
+- A disk that stops reporting keeps the prediction from its last readings, until it's on the list of
+  failures. A failed disk that's read again after that day gets predictions again.
+- A probability is rounded to four places before it's compared with the threshold, so the number
+  that's printed is the one that decides.
+- When no disk is listed, standard output is empty.
+- `predict` warns of how many disks are waiting for their week, and of each failure that has no
+  readings before it.
+- The model learns that a disk survived only from a day that's at least the horizon before its last
+  reading or more than that before its failure. Recent failures count at once, so a short history
+  errs toward higher probabilities.
+- Nothing is ever dropped from the history, since replaced disks are what the model learns from.

@@ -1,3 +1,71 @@
 # Disk Wear Predictor
-`diskwear` keeps a daily history of each disk's health counters, and lists the disks that are likely
-to fail soon.
+`diskwear` keeps a daily history of each disk's health counters. It trains a small logistic model in
+Python on the disks that have failed before, and lists the disks that are likely to fail soon.
+
+## Try it
+Building needs Python 3.11 or later and a C compiler. Ship the whole of out/, which includes Python.
+
+    stet release -o out/diskwear
+
+This makes up a year of records for 200 disks, adds them to a history, and asks what's at risk:
+
+    python3 test/make_shop.py data 200 365
+    out/diskwear --history data/history add data/nights/*.csv
+    out/diskwear --history data/history predict --failures data/failures.csv --threshold 0.8
+
+It prints:
+
+    diskwear: disks still waiting for 7 days of readings: 2
+    DISK         PROBABILITY  LAST READ
+    host4/bay4        0.9302  2025-12-31
+    host15/bay1       0.9224  2025-12-31
+    host22/bay1       0.8873  2025-12-31
+
+In a real shop, add the collector's old files once, so that the model has failures to learn from.
+Then run `add` and `predict` each night.
+
+## Commands
+| Command | What it does |
+|-|-|
+| `add FILE...` | Adds counter files, in any order of days. A file for a day that's already there replaces that whole day. If any file is bad, none is added. |
+| `disks` | Shows how many days of readings each disk has since it was last replaced. |
+| `predict --failures FILE --threshold P` | Trains the model, and lists the disks whose probability of failing within 30 days is P or more, likeliest first. `--within DAYS` changes the 30, and `--threshold 0` shows every probability. |
+
+Each needs `--history FILE`. The exit code is 0 whether or not disks are listed, 1 for a failure and
+2 for a wrong command line. Warnings and errors go to standard error.
+
+## Files
+Both are CSV with a heading. Columns may be in any order, and other columns are ignored.
+
+A **counter file** has one day's readings, a row for each disk. The numbers are whole, and the
+temperature is in °C. A disk's name can be anything that stays the same, such as its bay.
+
+    date,disk,reallocated_sectors,pending_sectors,power_on_hours,temperature
+    2025-12-31,host4/bay4,112,3,20544,38
+
+The **list of failures** is yours to keep. Give the day that the disk failed, which mustn't be after
+its replacement's first reading.
+
+    date,disk
+    2025-11-18,host9/bay7
+
+## What's proved, and what isn't
+Proved:
+- A disk gets no prediction until it has readings from seven separate days since it was last
+  replaced. From then on, every run that succeeds gives it one, unless it's listed as having failed
+  on or after the day of its last reading.
+- Recording a file leaves its day with exactly that file's readings, and changes no other day.
+- A disk's history starts again exactly where its reallocated sectors or power-on hours fall from
+  one reading to the next.
+- A prediction is picked for the list exactly when its probability is at or above the threshold.
+
+Checked on every call: each probability that Python returns is between 0 and 1. If one isn't, the
+program stops with exit code 101, and lists nothing.
+
+Only tested: reading the files, saving the history (through crashes, power cuts and runs at the same
+time), printing the list, summing up a week for the model, matching failures to readings, and all of
+the Python. The model has only been tried on made-up disks, and its probabilities are only as good as
+the failures that it has seen.
+
+A year of 200 disks takes about 3 seconds to predict from. Five years of 1,000 disks takes about 70
+seconds and 1.2 GB, nearly all of that time in training.
