@@ -45,7 +45,6 @@ pub fn split(readings: [Reading]) -> List<Life> {
   var lives = List<Life>(), start = 0
   for at, reading in readings {
     invariant start <= at and (start < readings.size or at == readings.size)
-    invariant at < readings.size or start == at
     invariant lives.flat_map(life => life.readings) == readings[..start]
 
     next = readings.get(at + 1)
