@@ -2,7 +2,7 @@
 import time { Date }
 import ./counters { DiskName }
 import ./failures { DiskFailure }
-import ./history { History }
+import ./history { Disk, History }
 import ./model { Model }
 import ./training { Horizon }
 import ./week
@@ -28,41 +28,40 @@ pub Untrainable is Shown {
   }
 }
 
-pub fn standing(history: History, past: [DiskFailure], name: DiskName) -> Standing {
-  life = history.current_life(name)
-  if failures.is_gone(past, name, life) { return :gone }
-  if life.readings.size < week.days { :waiting } else { :ready }
+pub fn standing(disk: Disk, past: [DiskFailure]) -> Standing {
+  if failures.is_gone(past, disk.name, disk.life) { return :gone }
+  if disk.life.readings.size < week.days { :waiting } else { :ready }
 }
 
 pub fn predict(history: History, past: [DiskFailure], horizon: Horizon) -> List<Prediction> {
   // No disk gets a prediction before its seventh day of readings since it was replaced.
   claim if succeeds {
-    every prediction in result { history.current_life(prediction.disk).readings.size >= 7 }
+    every prediction in result {
+      any disk in history.disks() {
+        disk.name == prediction.disk and disk.life.readings.size >= 7
+      }
+    }
   }
 
   // From then on it always gets one, unless it's listed as having failed since it was last read.
   claim if succeeds {
-    every name in history.disk_names() {
-      history.current_life(name).readings.size < 7
-        or past.any(
-          failure => failure.disk == name
-            and failure.date >= history.current_life(name).latest().day
-        )
-        or result.any(prediction => prediction.disk == name)
+    every disk in history.disks() {
+      disk.life.readings.size < 7
+        or past.any(failure => failure.disk == disk.name and failure.date >= disk.life.latest().day)
+        or result.any(prediction => prediction.disk == disk.name)
     }
   }
 
-  ready = history.disk_names().filter(name => standing(history, past, name) is :ready)
+  ready = history.disks().filter(disk => standing(disk, past) is :ready)
   if ready.is_empty() { return [] }
 
   model = train(history, past, horizon)
   var predictions = List<Prediction>()
-  for at, name in ready {
-    invariant predictions.map(prediction => prediction.disk) == ready[..at]
+  for at, disk in ready {
+    invariant predictions.map(prediction => prediction.disk) == ready[..at].map(disk => disk.name)
 
-    life = history.current_life(name)
-    probability = to_four_places(model.score(week.summarize(life.readings)))
-    predictions.push(Prediction { disk: name, last_read: life.latest().day, probability })
+    probability = to_four_places(model.score(week.summarize(disk.life.readings)))
+    predictions.push(Prediction { disk: disk.name, last_read: disk.life.latest().day, probability })
   }
 
   predictions

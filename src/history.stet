@@ -10,6 +10,9 @@ pub type History { pub readonly days: Map<Date, Map<DiskName, Counters>> = Map()
 
 pub History is Bytes { is_saved = true }
 
+// The disk that has a name now.
+pub data Disk { name: DiskName, life: Life }
+
 pub fn History.new() -> History { History {} }
 
 pub fn History.record(edit self, file: CounterFile) {
@@ -24,10 +27,21 @@ pub fn History.record(edit self, file: CounterFile) {
   @days[file.day] = file.disks
 }
 
-// Returns every name that has a reading, in order.
+pub spec fn History.has_readings_of(self, name: DiskName) -> Bool {
+  any _, disks in @days { disks.has(name) }
+}
+
 pub fn History.disk_names(self) -> List<DiskName> {
+  // These are the names that have a reading, and no others.
   claim every _, disks in @days {
     every name, _ in disks { result.has(name) }
+  }
+
+  claim every name in result { @has_readings_of(name) }
+
+  // They're in order, and none is there twice.
+  claim every j in 0..result.size {
+    every i in 0..j { result[i] < result[j] }
   }
 
   var names = Set<DiskName>()
@@ -55,14 +69,35 @@ pub fn History.readings_of(self, name: DiskName) -> List<Reading> {
 // Returns the disks that have had this name, oldest first.
 pub fn History.lives_of(self, name: DiskName) -> List<Life> { lives.split(@readings_of(name)) }
 
-// Returns the disk that has this name now.
-pub fn History.current_life(self, name: DiskName) -> Life {
-  spec readings = @readings_of(name)
-  spec start = readings.size - result.readings.size
+// A life is the current one if it has the latest readings, back to the last time that a counter
+// went backwards.
+pub spec fn is_current(life: Life, readings: [Reading]) -> Bool {
+  start = readings.size - life.readings.size
+  start >= 0
+    and life.readings == readings[start..]
+    and (start == 0 or lives.has_fallen(readings[start - 1], readings[start]))
+}
 
-  // It has the latest readings, back to the last time that a counter went backwards.
-  claim start >= 0 and result.readings == readings[start..]
-  claim start == 0 or lives.has_fallen(readings[start - 1], readings[start])
+pub fn History.disks(self) -> List<Disk> {
+  claim result.map(disk => disk.name) == @disk_names()
+  claim every disk in result { is_current(disk.life, @readings_of(disk.name)) }
+
+  names = @disk_names()
+  var disks = List<Disk>()
+  for at, name in names {
+    invariant disks.map(disk => disk.name) == names[..at]
+
+    disks.push(Disk { name, life: @current_life(name) })
+  }
+
+  disks
+}
+
+fn History.current_life(self, name: DiskName) -> Life {
+  proved require @has_readings_of(name)
+
+  spec readings = @readings_of(name)
+  claim is_current(result, readings)
 
   all = @lives_of(name)
   prove if all.size > 1 {
@@ -72,5 +107,7 @@ pub fn History.current_life(self, name: DiskName) -> Life {
         + all[all.size - 1].readings
   }
 
-  all.last() else panic("a name comes from a reading")
+  // So the index can't be out of range.
+  prove all.size > 0
+  all[all.size - 1]
 }

@@ -1,4 +1,4 @@
-import ./samples { counters_of, history_of }
+import ./samples { counters_of, day, history_of }
 
 fn life_sizes(files: [(Int, Counters)]) -> List<Int> {
   history_of(files).lives_of("a").map(life => Int(life.readings.size))
@@ -26,3 +26,17 @@ test "a corrected file undoes a false replacement" {
 }
 
 test "a name with no readings has no lives" { expect life_sizes([]) == [] }
+
+fn file_of(number: Int, names: [Text]) -> CounterFile {
+  CounterFile { day: day(number), disks: Map.of(names, name => (name, counters_of(0))) }
+}
+
+test "each disk is there once, in order, until a corrected file takes its only reading" {
+  var history = History()
+  history.record(file_of(1, ["c", "a"]))
+  history.record(file_of(2, ["c", "b"]))
+  expect history.disks().map(disk => disk.name) == ["a", "b", "c"]
+
+  history.record(file_of(1, ["c"]))
+  expect history.disks().map(disk => disk.name) == ["b", "c"]
+}

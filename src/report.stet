@@ -8,9 +8,9 @@ import ./week
 // Shows how much history each disk has, since it was last replaced.
 pub fn disks(history: History) -> Text {
   var rows: List<List<Text>> = [["DISK", "DAYS", "FIRST READ", "LAST READ"]]
-  for name in history.disk_names() {
-    life = history.current_life(name)
-    rows.push([name, "{life.readings.size}", "{life.first().day}", "{life.latest().day}"])
+  for disk in history.disks() {
+    life = disk.life
+    rows.push([disk.name, "{life.readings.size}", "{life.first().day}", "{life.latest().day}"])
   }
 
   unicode.format_table(rows, [:left, :right])
@@ -36,7 +36,7 @@ pub fn warnings(history: History, past: [DiskFailure]) -> List<LogLine> {
     lines.push("{failure.disk} has no readings before its failure on {failure.date}")
   }
 
-  waiting = history.disk_names().count(name => forecast.standing(history, past, name) is :waiting)
+  waiting = history.disks().count(disk => forecast.standing(disk, past) is :waiting)
   if waiting > 0 {
     lines.push("disks still waiting for {week.days} days of readings: {waiting}")
   }
