@@ -78,13 +78,35 @@ fn train(history: History, past: [DiskFailure], horizon: Horizon) -> Model {
 // be shown at 0.5000 and still be left off the list for 0.5.
 fn to_four_places(score: Probability) -> Probability { (score * 10_000.0).round() / 10_000.0 }
 
-// Returns the disks to list, likeliest to fail first.
+// No disk is there twice, either.
+spec fn is_by_name(predictions: [Prediction]) -> Bool {
+  every j in 0..predictions.size {
+    every i in 0..j { predictions[i].disk < predictions[j].disk }
+  }
+}
+
+// Returns the disks to list.
 pub fn listed(predictions: [Prediction], threshold: Probability) -> List<Prediction> {
   claim every prediction in predictions {
     result.has(prediction) == (prediction.probability >= threshold)
   }
 
-  claim every prediction in result { predictions.has(prediction) }
+  // None is added or repeated.
+  claim is_permutation(result, predictions.filter(given => given.probability >= threshold))
+
+  // The likeliest to fail come first.
+  claim every j in 0..result.size {
+    every i in 0..j { result[i].probability >= result[j].probability }
+  }
+
+  // Those that tie stay in the order of their names.
+  claim if is_by_name(predictions) {
+    every j in 0..result.size {
+      every i in 0..j {
+        result[i].probability > result[j].probability or result[i].disk < result[j].disk
+      }
+    }
+  }
 
   predictions
     .filter(prediction => prediction.probability >= threshold)
