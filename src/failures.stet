@@ -2,7 +2,7 @@
 import csv
 import time { Date }
 import ./counters { DiskName }
-import ./lives { Life }
+import ./lives { Life, are_in_order }
 
 pub data DiskFailure { date: Date, disk: DiskName }
 
@@ -16,10 +16,38 @@ pub fn parse(text: Str, today_in_utc: Date) -> List<DiskFailure> {
   failures
 }
 
-// Returns the day on which `lives[at]` failed, if it did. A failure belongs to the disk that was
-// last read before that day, since the day's own reading may already be of its replacement.
+// A failure belongs to the disk that was last read before that day, since the day's own reading may
+// already be of its replacement. `lives` are all of the disks that have had this name.
+pub spec fn belongs_to(failure: DiskFailure, name: DiskName, lives: [Life], life: Life) -> Bool {
+  failure.disk == name and any own in life.readings {
+    own.day < failure.date and every other in lives {
+      every reading in other.readings { not (own.day < reading.day < failure.date) }
+    }
+  }
+}
+
+// Returns the day on which `lives[at]` failed, if it did.
 pub fn day_of(failures: [DiskFailure], name: DiskName, lives: [Life], at: Size) -> Date? {
   require at < lives.size
+  proved require are_in_order(lives)
+
+  // It's the earliest of the failures that belong to this disk, in whatever order they're listed.
+  claim every failure in failures {
+    if belongs_to(failure, name, lives, lives[at]) { result is some(day) and day <= failure.date }
+  }
+
+  claim if result is some(day) {
+    any failure in failures {
+      failure.date == day and belongs_to(failure, name, lives, lives[at])
+    }
+  }
+
+  prove every failure in failures {
+    belongs_to(failure, name, lives, lives[at])
+      == (failure.disk == name and spans(lives, at, failure.date))
+  } by {
+    owner_by_first_readings(failure, name, lives, at)
+  }
 
   first_read = lives[at].first().day
   next_first_read = lives.get(at + 1).map(next => next.first().day)
@@ -40,4 +68,52 @@ pub fn is_gone(failures: [DiskFailure], name: DiskName, life: Life) -> Bool {
       and failure.date > life.first().day
       and failure.date >= life.latest().day
   )
+}
+
+// One failure is never held against two disks, such as a disk and its replacement.
+pub proof fn none_counts_twice(
+  failure: DiskFailure,
+  name: DiskName,
+  lives: [Life],
+  a: Size,
+  b: Size,
+) {
+  require are_in_order(lives), a < b < lives.size
+
+  claim day_of([failure], name, lives, a) is none or day_of([failure], name, lives, b) is none
+}
+
+// Nor is one lost, as long as its disk was read before it.
+pub proof fn none_is_lost(failure: DiskFailure, lives: [Life]) {
+  require are_in_order(lives), any life in lives { life.first().day < failure.date }
+
+  claim any at in 0..lives.size { day_of([failure], failure.disk, lives, at) == failure.date }
+
+  if lives.find_last_where(life => life.first().day < failure.date) is some(at) {
+    owner_by_first_readings(failure, failure.disk, lives, at)
+    prove day_of([failure], failure.disk, lives, at) == failure.date
+  }
+}
+
+// The day is after this disk's first reading, and not after its replacement's.
+spec fn spans(lives: [Life], at: Size, day: Date) -> Bool {
+  at < lives.size
+    and lives[at].first().day < day
+    and (at + 1 == lives.size or day <= lives[at + 1].first().day)
+}
+
+proof fn owner_by_first_readings(failure: DiskFailure, name: DiskName, lives: [Life], at: Size) {
+  require are_in_order(lives), at < lives.size
+
+  claim belongs_to(failure, name, lives, lives[at])
+    == (failure.disk == name and spans(lives, at, failure.date))
+
+  if lives[at].readings.last_where(reading => reading.day < failure.date) is some(own) {
+    prove every reading in lives[at].readings { not (own.day < reading.day < failure.date) }
+    prove if spans(lives, at, failure.date) {
+      every other in lives {
+        every reading in other.readings { not (own.day < reading.day < failure.date) }
+      }
+    }
+  }
 }

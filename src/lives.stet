@@ -28,9 +28,24 @@ fn is_replaced(earlier: Counters, later: Counters) -> Bool {
     or later.power_on_hours < earlier.power_on_hours
 }
 
-pub fn Life.first(self) -> Reading { @readings[0] }
+pub fn Life.first(self) -> Reading {
+  claim @readings.has(result) and every reading in @readings { result.day <= reading.day }
 
-pub fn Life.latest(self) -> Reading { @readings[@readings.size - 1] }
+  @readings[0]
+}
+
+pub fn Life.latest(self) -> Reading {
+  claim @readings.has(result) and every reading in @readings { reading.day <= result.day }
+
+  @readings[@readings.size - 1]
+}
+
+// Each disk's last reading is before the first of every disk that came after it.
+pub spec fn are_in_order(lives: [Life]) -> Bool {
+  every j in 0..lives.size {
+    every i in 0..j { lives[i].latest().day < lives[j].first().day }
+  }
+}
 
 // Divides the readings that share a name into lives, oldest first.
 pub fn split(readings: [Reading]) -> List<Life> {
@@ -38,6 +53,7 @@ pub fn split(readings: [Reading]) -> List<Life> {
 
   // No reading is lost, added or moved.
   claim result.flat_map(life => life.readings) == readings
+  claim are_in_order(result)
 
   // A history only starts again where a counter has gone backwards.
   claim every i in 1..result.size { has_fallen(result[i - 1].latest(), result[i].first()) }
@@ -46,6 +62,8 @@ pub fn split(readings: [Reading]) -> List<Life> {
   for at, reading in readings {
     invariant start <= at and (start < readings.size or at == readings.size)
     invariant lives.flat_map(life => life.readings) == readings[..start]
+    invariant are_in_order(lives)
+    invariant every life in lives { start > 0 and life.latest().day <= readings[start - 1].day }
 
     next = readings.get(at + 1)
     if next is some(later) and not is_replaced(reading.counters, later.counters) { continue }
