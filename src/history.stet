@@ -67,7 +67,13 @@ pub fn History.readings_of(self, name: DiskName) -> List<Reading> {
 }
 
 // Returns the disks that have had this name, oldest first.
-pub fn History.lives_of(self, name: DiskName) -> List<Life> { lives.split(@readings_of(name)) }
+pub fn History.lives_of(self, name: DiskName) -> List<Life> {
+  claim result.flat_map(life => life.readings) == @readings_of(name)
+  claim every i in 1..result.size { lives.has_fallen(result[i - 1].latest(), result[i].first()) }
+  claim lives.are_in_order(result)
+
+  lives.split(@readings_of(name))
+}
 
 // A life is the current one if it has the latest readings, back to the last time that a counter
 // went backwards.
