@@ -28,29 +28,39 @@ pub Untrainable is Shown {
   }
 }
 
+// A disk is due a prediction from its seventh day of readings since it was replaced, unless it's
+// listed as having failed on or after the day of its last one.
+pub spec fn is_due(disk: Disk, past: [DiskFailure]) -> Bool {
+  disk.life.readings.size >= 7 and every failure in past {
+    failure.disk != disk.name or failure.date < disk.life.latest().day
+  }
+}
+
 pub fn standing(disk: Disk, past: [DiskFailure]) -> Standing {
+  claim (result is :ready) == is_due(disk, past)
+
+  // A disk that's short of its week is never passed over in silence, unless it has failed.
+  claim (result is :gone) == any failure in past {
+    failure.disk == disk.name
+      and failure.date >= disk.life.latest().day
+      and failure.date > disk.life.first().day
+  }
+
   if failures.is_gone(past, disk.name, disk.life) { return :gone }
   if disk.life.readings.size < week.days { :waiting } else { :ready }
 }
 
 pub fn predict(history: History, past: [DiskFailure], horizon: Horizon) -> List<Prediction> {
-  // No disk gets a prediction before its seventh day of readings since it was replaced.
+  spec due = history.disks().filter(disk => is_due(disk, past))
+
+  // Each disk that's due a prediction gets exactly one, and no other disk gets any.
   claim if succeeds {
-    every prediction in result {
-      any disk in history.disks() {
-        disk.name == prediction.disk and disk.life.readings.size >= 7
-      }
+    result.size == due.size and every i, disk in due {
+      result[i].disk == disk.name and result[i].last_read == disk.life.latest().day
     }
   }
 
-  // From then on it always gets one, unless it's listed as having failed since it was last read.
-  claim if succeeds {
-    every disk in history.disks() {
-      disk.life.readings.size < 7
-        or past.any(failure => failure.disk == disk.name and failure.date >= disk.life.latest().day)
-        or result.any(prediction => prediction.disk == disk.name)
-    }
-  }
+  claim if succeeds { is_by_name(result) }
 
   ready = history.disks().filter(disk => standing(disk, past) is :ready)
   if ready.is_empty() { return [] }
@@ -58,7 +68,10 @@ pub fn predict(history: History, past: [DiskFailure], horizon: Horizon) -> List<
   model = train(history, past, horizon)
   var predictions = List<Prediction>()
   for at, disk in ready {
-    invariant predictions.map(prediction => prediction.disk) == ready[..at].map(disk => disk.name)
+    invariant predictions.size == at
+    invariant every i, done in ready[..at] {
+      predictions[i].disk == done.name and predictions[i].last_read == done.life.latest().day
+    }
 
     probability = to_four_places(model.score(week.summarize(disk.life.readings)))
     predictions.push(Prediction { disk: disk.name, last_read: disk.life.latest().day, probability })
