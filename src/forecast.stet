@@ -3,7 +3,7 @@ import time { Date }
 import ./counters { DiskName }
 import ./failures { DiskFailure }
 import ./history { Disk, History }
-import ./model { Model }
+import ./model { Example, Logistic, Model }
 import ./training { Horizon }
 import ./week
 
@@ -50,6 +50,28 @@ pub fn standing(disk: Disk, past: [DiskFailure]) -> Standing {
   if disk.life.readings.size < week.days { :waiting } else { :ready }
 }
 
+spec fn are_scored(
+  predictions: [Prediction],
+  disks: [Disk],
+  calls: [CallOf<Logistic.score>],
+) -> Bool {
+  predictions.size == disks.size and calls.size == disks.size and every i, call in calls {
+    readings = disks[i].life.readings
+    readings.size >= 7
+      and week.sums_up(call.args.summary, readings[readings.size - 7..])
+      and call.result is some(score)
+      and is_rounded(predictions[i].probability, score)
+  }
+}
+
+spec fn is_rounded(probability: F64, score: F64) -> Bool {
+  (probability - score).abs() <= 0.000050001
+}
+
+spec fn has_both_outcomes(examples: [Example]) -> Bool {
+  examples.any(example => example.failed_soon) and examples.any(example => not example.failed_soon)
+}
+
 pub fn predict(history: History, past: [DiskFailure], horizon: Horizon) -> List<Prediction> {
   spec due = history.disks().filter(disk => is_due(disk, past))
 
@@ -62,13 +84,35 @@ pub fn predict(history: History, past: [DiskFailure], horizon: Horizon) -> List<
 
   claim if succeeds { is_by_name(result) }
 
+  // Each probability is the model's answer for that disk's own last seven readings. So a new disk
+  // is never judged by those of the one that it replaced.
+  claim if succeeds { are_scored(result, due, Logistic.score.calls) }
+
+  // There's only one model, and it's trained on this history.
+  claim Logistic.train.calls.size <= 1
+  claim before Logistic.train(examples) { examples == training.examples(history, past, horizon) }
+
+  // It only fails if Python does, or if a disk is due and there's too little to learn from.
+  claim if fails {
+    Logistic.train failed _ or Logistic.score failed _ or fails Untrainable
+  }
+
+  claim (fails Untrainable)
+    == (due.size > 0 and not has_both_outcomes(training.examples(history, past, horizon)))
+
   ready = history.disks().filter(disk => standing(disk, past) is :ready)
+
+  // Stating the order here saves the prover a long search.
+  prove every j in 0..ready.size {
+    every i in 0..j { ready[i].name < ready[j].name }
+  }
+
   if ready.is_empty() { return [] }
 
   model = train(history, past, horizon)
   var predictions = List<Prediction>()
   for at, disk in ready {
-    invariant predictions.size == at
+    invariant are_scored(predictions, ready[..at], Logistic.score.calls)
     invariant every i, done in ready[..at] {
       predictions[i].disk == done.name and predictions[i].last_read == done.life.latest().day
     }
@@ -89,7 +133,11 @@ fn train(history: History, past: [DiskFailure], horizon: Horizon) -> Model {
 
 // The number that's compared with the threshold has to be the one that's printed, or a disk could
 // be shown at 0.5000 and still be left off the list for 0.5.
-fn to_four_places(score: Probability) -> Probability { (score * 10_000.0).round() / 10_000.0 }
+fn to_four_places(score: Probability) -> Probability {
+  claim is_rounded(result, score)
+
+  (score * 10_000.0).round() / 10_000.0
+}
 
 // No disk is there twice, either.
 spec fn is_by_name(predictions: [Prediction]) -> Bool {

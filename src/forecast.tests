@@ -47,6 +47,19 @@ test "a replacement waits for a week of its own" {
   expect predicted_disks(shop_with(numbers, n => counters_of(n % 30))) == ["new", "sound"]
 }
 
+test "a replacement gets the same probability, however worn the disk before it was" {
+  reallocated = each(0, 5, 900)
+  numbers: List<Size> = [30, 31, 32, 33, 34, 35, 36, 37, 38, 39, 40]
+  replaced = shop_with(numbers, n => if n < 34 {
+    counters_of(9000, reallocated, pending: 50)
+  } else {
+    counters_of(n)
+  })
+
+  expect predict(replaced, past, 10)
+    == predict(shop_with(numbers[4..], n => counters_of(n)), past, 10)
+}
+
 test "a disk that's wearing out is likelier to fail than a sound one" {
   history =
     shop_with([34, 35, 36, 37, 38, 39, 40], n => counters_of(24 * n, reallocated: 50 * (n - 34)))

@@ -86,6 +86,10 @@ pub spec fn is_current(life: Life, readings: [Reading]) -> Bool {
 
 pub fn History.disks(self) -> List<Disk> {
   claim result.map(disk => disk.name) == @disk_names()
+  claim every j in 0..result.size {
+    every i in 0..j { result[i].name < result[j].name }
+  }
+
   claim every disk in result { is_current(disk.life, @readings_of(disk.name)) }
 
   names = @disk_names()
