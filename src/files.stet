@@ -4,7 +4,7 @@ import io
 import time { Date }
 import ./counters { CounterFile }
 import ./failures { DiskFailure }
-import ./history { History }
+import ./history { History, has_added }
 
 pub data FileError { message: LogLine }
 
@@ -75,22 +75,52 @@ LocalFiles is Files {
   }
 
   fn read_history(self, file: Path) -> Files.read_history {
+    claim if result is :ok(history) {
+      any io.read(from, _) returned saved {
+        from == file and bytes.try_decode<History>(saved) == history
+      }
+    }
+
     :ok(decode_history(file, io.read(file)) catch e {
       return :failed(FileError { message: "{e}" })
     })
   }
 
   fn add_to_history(self, file: Path, added: [CounterFile]) -> Files.add_to_history {
+    // All of the files go into one update, which `io.update` saves whole or not at all.
+    claim never uses files except [io.update]
+    claim io.update.calls.size <= 1
+    claim before io.update(updated) { updated == file }
+    claim (result is :ok) == io.update returned _
+
     io.update(file, contents => {
-      var history = if contents is some(saved) { decode_history(file, saved) } else { History() }
-      for counter_file in added { history.record(counter_file) }
-      bytes.encode(history)
+      claim if succeeds { bytes.spells(result, with_added(file, contents, added)) }
+
+      bytes.encode(with_added(file, contents, added))
     }) catch e {
       return :failed(FileError { message: "{e}" })
     }
 
     :ok
   }
+}
+
+// Returns what an update saves, given what the history file held.
+fn with_added(file: Path, contents: [u8]?, added: [CounterFile]) -> History {
+  claim if history_in(contents) is some(was) {
+    succeeds and has_added(was, added, result)
+  } else {
+    fails
+  }
+
+  var history = if contents is some(saved) { decode_history(file, saved) } else { History() }
+  history.record_all(added)
+  history
+}
+
+// A missing file is an empty history, but a damaged one is none.
+spec fn history_in(contents: [u8]?) -> History? {
+  if contents is some(saved) { bytes.try_decode<History>(saved) } else { History() }
 }
 
 fn error_in(file: Path, problem: LogLine) -> FileError {

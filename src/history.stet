@@ -10,6 +10,10 @@ pub type History { pub readonly days: Map<Date, Map<DiskName, Counters>> = Map()
 
 pub History is Bytes { is_saved = true }
 
+pub proof fn reads_back_as_saved(history: History) {
+  claim bytes.is_copy(bytes.try_decode<History>(bytes.encode(history)), history)
+}
+
 // The disk that has a name now.
 pub data Disk { name: DiskName, life: Life }
 
@@ -25,6 +29,27 @@ pub fn History.record(edit self, file: CounterFile) {
   }
 
   @days[file.day] = file.disks
+}
+
+pub fn History.record_all(edit self, files: [CounterFile]) {
+  claim has_added(old self, files, self)
+
+  for at, file in files {
+    invariant has_added(old self, files[..at], self)
+
+    @record(file)
+  }
+}
+
+// A day has exactly the readings of the last file for it. One with no file is as it was.
+pub spec fn has_added(was: History, files: [CounterFile], now: History) -> Bool {
+  every day: Date {
+    if files.last_where(file => file.day == day) is some(last) {
+      now.days.get(day) == last.disks
+    } else {
+      now.days.get(day) == was.days.get(day)
+    }
+  }
 }
 
 pub spec fn History.has_readings_of(self, name: DiskName) -> Bool {

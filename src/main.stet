@@ -7,6 +7,10 @@ import ./forecast { Probability }
 import ./report
 import ./training { Horizon }
 
+// The only write is the one that `add` makes.
+claim never uses files except [files.read, files.Files.add_to_history]
+claim never uses files.Files.add_to_history except [add]
+
 // Keeps a daily history of each disk's health, and lists the disks that are likely to fail soon.
 data Options {
   history: cli.File,  // the file that holds the history
@@ -33,6 +37,21 @@ Predict is cli.Cli {
 }
 
 fn add(history_path: Path, counter_paths: [cli.File]) {
+  // Nothing is saved until every file has been read, and then they all are, in the order given.
+  claim files.Files.add_to_history.calls.size <= 1
+  claim before files.Files.add_to_history(path, added) {
+    path == history_path
+      and added.size == counter_paths.size
+      and files.Files.read_counters.calls.size == counter_paths.size
+      and every i, call in files.Files.read_counters.calls {
+        call.args.file == counter_paths[i].path()
+          and call.result is some(:ok(read))
+          and identical(read, added[i])
+      }
+  }
+
+  claim succeeds == files.Files.add_to_history returned :ok
+
   today = time.date(Clock.now())
   added = counter_paths.map(file => files.read_counters(file.path(), today))
   files.add_to_history(history_path, added)

@@ -40,6 +40,54 @@ test "a second file for a day replaces the first" with scenarios {
   })
 }
 
+test "of two files for one day in the same add, the later one wins" with scenarios {
+  with_tool(() => {
+    expect diskwear("add first.csv second.csv corrected.csv") == CommandResult {}
+    expect saved_history().days[day(1)].keys() == ["a"]
+
+    expect diskwear("add corrected.csv first.csv") == CommandResult {}
+    expect saved_history().days[day(1)].keys() == ["a", "b"]
+  })
+}
+
+test "a bad file leaves the history as it was, wherever it is among the good ones" with scenarios {
+  arguments = each(
+    "bad.csv corrected.csv second.csv",
+    "corrected.csv bad.csv second.csv",
+    "corrected.csv second.csv bad.csv",
+  )
+  (rows, problem) = each(
+    (
+      "2020-01-03,a,0,0,1,30\n2020-01-04,b,0,0,1,30\n",
+      "it has readings for both 2020-01-03 and 2020-01-04",
+    ),
+    ("2020-01-03,a,0,0,1,30\n2020-01-03,a,0,0,1,30\n", "it has two readings for a"),
+  )
+
+  with_tool(() => {
+    expect diskwear("add first.csv") == CommandResult {}
+    saved = read_file_bytes("history")
+    write_file("bad.csv", "{header}{rows}")
+    expect diskwear("add {arguments}") == failure("\"bad.csv\": {problem}")
+    expect read_file_bytes("history") == saved
+  })
+}
+
+test "a history that's cut short anywhere is refused, and never overwritten" with scenarios {
+  with_tool(() => {
+    expect diskwear("add first.csv second.csv") == CommandResult {}
+    whole = read_file_bytes("history") else panic("there's no history")
+    for size in 0..whole.size {
+      write_file("history", whole[..size])
+      for command in ["disks", "add corrected.csv"] {
+        expect diskwear(command) == failure(`"history": it isn't a history file, or it's damaged`)
+      }
+
+      expect read_file_bytes("history") == whole[..size]
+    }
+  })
+}
+
 test "disks shows each disk's history, which starts again if it's replaced" with scenarios {
   with_tool(() => {
     expect diskwear("disks") == failure(`"history": no such file or folder`)
