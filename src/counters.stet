@@ -42,11 +42,42 @@ pub Problem is Shown {
 
 // One day ahead is allowed, since the shop's time zone may be ahead of UTC.
 pub fn refuse_future(day: Date, today_in_utc: Date) {
+  claim fails == (time.days_between(today_in_utc, day) >= 2)
+
   if time.days_between(today_in_utc, day) > 1 { fail Problem.future_day(day) }
 }
 
 pub fn parse(text: Str, today_in_utc: Date) -> CounterFile {
-  rows = csv.decode<Row>(text, ',', csv.RecordOptions { trim_cells: true })
+  from_rows(csv.decode<Row>(text, ',', csv.RecordOptions { trim_cells: true }), today_in_utc)
+}
+
+spec fn is_valid(rows: [Row], today_in_utc: Date) -> Bool {
+  rows.size > 0
+    and rows.all(row => time.days_between(today_in_utc, row.date) <= 1)
+    and every j in 0..rows.size {
+      every i in 0..j {
+        rows[i].date == rows[j].date and rows[i].disk != rows[j].disk
+      }
+    }
+}
+
+spec fn has_row(disks: Map<DiskName, Counters>, row: Row) -> Bool {
+  disks.get(row.disk) is some(counters)
+    and counters.reallocated_sectors == row.reallocated_sectors
+    and counters.pending_sectors == row.pending_sectors
+    and counters.power_on_hours == row.power_on_hours
+    and counters.temperature == row.temperature
+}
+
+fn from_rows(rows: [Row], today_in_utc: Date) -> CounterFile {
+  claim succeeds == is_valid(rows, today_in_utc)
+
+  // Each row becomes its own disk's reading for its own day, and there are no other readings.
+  claim if succeeds {
+    result.disks.size == rows.size
+      and every row in rows { row.date == result.day and has_row(result.disks, row) }
+  }
+
   day = rows.first()?.date else fail Problem.no_readings
 
   // A file from the future would stay the latest for good. Its counters would soon be behind those
@@ -54,7 +85,14 @@ pub fn parse(text: Str, today_in_utc: Date) -> CounterFile {
   refuse_future(day, today_in_utc)
 
   var disks = Map<DiskName, Counters>()
-  for row in rows {
+  for at, row in rows {
+    invariant disks.size == at
+    invariant every done in rows[..at] { done.date == day and has_row(disks, done) }
+    invariant every name, _ in disks { rows[..at].any(done => done.disk == name) }
+    invariant every j in 0..at {
+      every i in 0..j { rows[i].disk != rows[j].disk }
+    }
+
     if row.date != day { fail Problem.mixed_days(day, row.date) }
     if disks.has(row.disk) { fail Problem.repeated_disk(row.disk) }
     disks[row.disk] = Counters {

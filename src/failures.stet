@@ -9,6 +9,15 @@ pub data DiskFailure { date: Date, disk: DiskName }
 DiskFailure is csv.Csv
 
 pub fn parse(text: Str, today_in_utc: Date) -> List<DiskFailure> {
+  // No row is dropped, and none is accepted from the future.
+  claim if succeeds {
+    last csv.decode<DiskFailure> returned rows and result == rows
+  }
+
+  claim if succeeds {
+    every failure in result { time.days_between(today_in_utc, failure.date) <= 1 }
+  }
+
   failures = csv.decode<DiskFailure>(text, ',', csv.RecordOptions { trim_cells: true })
 
   // A mistyped year would mark a working disk as failed, and so leave it without a prediction.

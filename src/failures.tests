@@ -7,5 +7,10 @@ test "the list has a date and a disk in each row, and may be empty" {
 }
 
 test "a failure in the future is refused" {
+  expect parse("date,disk\n2020-01-11,sda\n", day(10)).size == 1
+  expect parse(
+    "date,disk\n2020-01-03,sda\n2020-01-12,sdb\n",
+    day(10),
+  ) fails counters.Problem.future_day(_)
   expect parse("date,disk\n2200-01-03,sda\n", day(10)) fails counters.Problem.future_day(_)
 }
