@@ -51,6 +51,7 @@ fn add(history_path: Path, counter_paths: [cli.File]) {
   }
 
   claim succeeds == files.Files.add_to_history returned :ok
+  claim files.read_counters failed _ or files.Files.add_to_history called
 
   today = time.date(Clock.now())
   added = counter_paths.map(file => files.read_counters(file.path(), today))
@@ -58,6 +59,33 @@ fn add(history_path: Path, counter_paths: [cli.File]) {
 }
 
 fn predict(history_path: Path, options: Predict) {
+  // It predicts once, from the files and the horizon that it was given.
+  claim forecast.predict.calls.size <= 1
+  claim before forecast.predict(history, past, horizon) {
+    horizon == options.within
+      and any files.Files.read_history(path) returned :ok(saved) {
+        path == history_path and identical(saved, history)
+      }
+      and any files.Files.read_failures(path, _) returned :ok(rows) {
+        path == options.failures.path() and rows == past
+      }
+  }
+
+  // All that it prints is the table of the predictions that reach the operator's threshold.
+  claim if succeeds {
+    any forecast.predict returned all {
+      io.printed() == report.predictions(forecast.listed(all, options.threshold)).bytes
+    }
+  }
+
+  // It has no reason of its own to fail.
+  claim if fails {
+    files.read_history failed _
+      or files.read_failures failed _
+      or forecast.predict failed _
+      or io.write_stdout failed _
+  }
+
   history = files.read_history(history_path)
   past = files.read_failures(options.failures.path(), time.date(Clock.now()))
   for warning in report.warnings(history, past) { Log.line("diskwear: {warning}") }

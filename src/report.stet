@@ -16,12 +16,34 @@ pub fn disks(history: History) -> Text {
   unicode.format_table(rows, [:left, :right])
 }
 
+spec fn is_row_of(row: [Text], prediction: Prediction) -> Bool {
+  row.size == 3
+    and row[0] == prediction.disk
+    and row[1] == prediction.probability.to_fixed(4)
+    and row[2] == "{prediction.last_read}"
+}
+
 // An empty list has no heading, so that cron only sends mail when there's something to say.
 pub fn predictions(listed: [Prediction]) -> Text {
+  claim if listed.is_empty() {
+    result == ""
+  } else {
+    last unicode.format_table returned table_text and result == table_text
+  }
+
+  // Below the heading, each prediction has one row, with its own name, probability and date.
+  claim before unicode.format_table(rows, _) {
+    rows.size == listed.size + 1
+      and every i, prediction in listed { is_row_of(rows[i + 1], prediction) }
+  }
+
   if listed.is_empty() { return "" }
 
   var rows: List<List<Text>> = [["DISK", "PROBABILITY", "LAST READ"]]
-  for prediction in listed {
+  for at, prediction in listed {
+    invariant rows.size == at + 1
+    invariant every i, done in listed[..at] { is_row_of(rows[i + 1], done) }
+
     rows.push([prediction.disk, prediction.probability.to_fixed(4), "{prediction.last_read}"])
   }
 
