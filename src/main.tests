@@ -212,6 +212,44 @@ test "predict says why it can't train, and points out a failure that matches no 
   })
 }
 
+test "soon is 30 days unless the operator says otherwise" with scenarios {
+  with_tool(() => {
+    add_shop(14)
+    expect diskwear("predict --failures failures.csv --threshold 0") == failure(
+      "can't train: no disk is known to have lasted 30 days after its first week of readings"
+    )
+  })
+}
+
+test "a list of failures that can't be read isn't taken for an empty one" with scenarios {
+  with_tool(() => {
+    expect diskwear("add first.csv") == CommandResult {}
+    expect predict_at("0") == failure(`"failures.csv": no such file or folder`)
+
+    write_file("failures.csv", "date,disk\n2020-01-02,a\n2020-02-30,b\n")
+    expect predict_at("0")
+      == failure(`"failures.csv": "date: must be a date, such as 2026-01-02, on line 3"`)
+  })
+}
+
+test "by the clock, both kinds of file may be dated tomorrow but no later" with scenarios {
+  with_tool(() => {
+    tomorrow = time.date(Clock.now() + 24h)
+    too_late = time.date(Clock.now() + 48h)
+    write_file("night.csv", "{header}{too_late},a,0,0,24,30\n")
+    expect diskwear("add night.csv")
+      == failure("\"night.csv\": the date {too_late} is in the future")
+    write_file("night.csv", "{header}{tomorrow},a,0,0,24,30\n")
+    expect diskwear("add first.csv night.csv") == CommandResult {}
+
+    write_file("failures.csv", "date,disk\n{too_late},a\n")
+    expect predict_at("0") == failure("\"failures.csv\": the date {too_late} is in the future")
+    write_file("failures.csv", "date,disk\n{tomorrow},a\n")
+    expect predict_at("0")
+      == CommandResult { stderr: "diskwear: disks still waiting for 7 days of readings: 1\n" }
+  })
+}
+
 test "a threshold has to be a probability" with scenarios {
   threshold = each("-0.1", "1.01", "nan", "50%")
   with_tool(() => {
