@@ -1,4 +1,5 @@
 // These tests call the real Python.
+import random
 import sim
 import tasks
 
@@ -58,6 +59,81 @@ test "training finds the best fit for any examples" (
   for example in examples { expected_failures += model.score(example.summary) }
   expect (expected_failures - F64(examples.count(example => example.failed_soon))).abs() < 0.001
   expect 0.0 <= model.score(unseen) <= 1.0
+}
+
+test "a reading far outside the examples gets a probability, and not an overflow" {
+  warmer = Summary { ..healthy, median_temperature: 36 }
+  examples = group(healthy, failed: 0, survived: 2000) + group(warmer, failed: 2000, survived: 0)
+  model = Model.train(examples)
+  expect model.score(Summary { ..healthy, median_temperature: Int.min_value() }) < 1e-9
+  expect model.score(Summary { ..healthy, median_temperature: Int.max_value() }) > 1.0 - 1e-9
+}
+
+// A plain version of the model. It has the same features as model.py, but is fitted another way.
+fn plain_features(summary: Summary) -> List<F64> {
+  warmth = F64(summary.median_temperature - 35) / 10.0
+  [
+    1.0,
+    (1.0 + F64(summary.reallocated_sectors)).ln(),
+    (1.0 + F64(summary.newly_reallocated_sectors)).ln(),
+    (1.0 + F64(summary.peak_pending_sectors)).ln(),
+    (1.0 + F64(summary.power_on_hours) / (365.25 * 24.0)).ln(),
+    (warmth + (warmth * warmth + 1.0).sqrt()).ln(),
+  ]
+}
+
+fn plain_score(weights: [F64], features: [F64]) -> F64 {
+  var log_odds = 0.0
+  for i, weight in weights { log_odds += weight * features[i] }
+  1.0 / (1.0 + (-log_odds).exp())
+}
+
+// Moves one weight at a time, by a step that's too short to overshoot, until every slope is flat.
+fn plain_fit(examples: [Example]) -> List<F64> {
+  rows = examples.map(example => plain_features(example.summary))
+  var weights = List.filled(6, 0.0), steepest = 1.0
+  while steepest > 1e-7 {
+    steepest = 0.0
+    for i in 0..6 {
+      penalty = if i == 0 { 0.0 } else { 1.0 }
+      var slope = penalty * weights[i], most_curvature = penalty
+      for at, row in rows {
+        outcome = if examples[at].failed_soon { 1.0 } else { 0.0 }
+        slope += (plain_score(weights, row) - outcome) * row[i]
+        most_curvature += row[i] * row[i] / 4.0
+      }
+
+      weights[i] -= slope / most_curvature
+      steepest = max(steepest, slope.abs())
+    }
+  }
+
+  weights
+}
+
+fn random_summary(edit rng: random.Rng) -> Summary {
+  Summary {
+    reallocated_sectors: rng.below(3) * rng.below(200),
+    newly_reallocated_sectors: rng.below(3) * rng.below(20),
+    peak_pending_sectors: rng.below(3) * rng.below(20),
+    power_on_hours: rng.below(70_000),
+    median_temperature: 10 + rng.below(50),
+  }
+}
+
+// The tolerance is the last place that's printed.
+test "Python gives the same probabilities as a plain fit" (seed: u64) {
+  var rng = random.new(seed), examples = List<Example>()
+  for at in 0..20 {
+    examples.push(Example { summary: random_summary(edit rng), failed_soon: at < 6 })
+  }
+
+  model = Model.train(examples)
+  weights = plain_fit(examples)
+  for _ in 0..10 {
+    summary = random_summary(edit rng)
+    expect (model.score(summary) - plain_score(weights, plain_features(summary))).abs() < 0.0001
+  }
 }
 
 test "an answer that isn't a probability never reaches the caller" {
