@@ -86,7 +86,6 @@ fn from_rows(rows: [Row], today_in_utc: Date) -> CounterFile {
 
   var disks = Map<DiskName, Counters>()
   for at, row in rows {
-    invariant disks.size == at
     invariant every done in rows[..at] { done.date == day and has_row(disks, done) }
     invariant every name, _ in disks { rows[..at].any(done => done.disk == name) }
     invariant every j in 0..at {

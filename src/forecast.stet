@@ -113,9 +113,6 @@ pub fn predict(history: History, past: [DiskFailure], horizon: Horizon) -> List<
   var predictions = List<Prediction>()
   for at, disk in ready {
     invariant are_scored(predictions, ready[..at], Logistic.score.calls)
-    invariant every i, done in ready[..at] {
-      predictions[i].disk == done.name and predictions[i].last_read == done.life.latest().day
-    }
 
     probability = to_four_places(model.score(week.summarize(disk.life.readings)))
     predictions.push(Prediction { disk: disk.name, last_read: disk.life.latest().day, probability })

@@ -62,6 +62,8 @@ pub fn split(readings: [Reading]) -> List<Life> {
   for at, reading in readings {
     invariant start <= at and (start < readings.size or at == readings.size)
     invariant lives.flat_map(life => life.readings) == readings[..start]
+
+    // The lives so far all end before the one that begins at `start`.
     invariant are_in_order(lives)
     invariant every life in lives { start > 0 and life.latest().day <= readings[start - 1].day }
 

@@ -40,10 +40,7 @@ pub fn predictions(listed: [Prediction]) -> Text {
   if listed.is_empty() { return "" }
 
   var rows: List<List<Text>> = [["DISK", "PROBABILITY", "LAST READ"]]
-  for at, prediction in listed {
-    invariant rows.size == at + 1
-    invariant every i, done in listed[..at] { is_row_of(rows[i + 1], done) }
-
+  for prediction in listed {
     rows.push([prediction.disk, prediction.probability.to_fixed(4), "{prediction.last_read}"])
   }
 

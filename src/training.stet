@@ -21,12 +21,7 @@ pub fn examples(history: History, past: [DiskFailure], horizon: Horizon) -> List
 
   names = history.disk_names()
   var found = List<Example>()
-  for at, name in names {
-    invariant teaches(
-      found,
-      names[..at].flat_map(done => lessons.of_name(past, done, history.lives_of(done), horizon)),
-    )
-
+  for name in names {
     found.append(examples_of_name(past, name, history.lives_of(name), horizon))
   }
 

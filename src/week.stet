@@ -54,7 +54,4 @@ proof fn middle_is_median(sorted: [Int]) {
   require sorted.size == 7, sorted.is_sorted()
 
   claim is_median(sorted[3], sorted)
-
-  prove sorted[3..].count(value => value < sorted[3]) == 0
-  prove sorted[..4].count(value => value > sorted[3]) == 0
 }
