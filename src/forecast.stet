@@ -100,16 +100,18 @@ pub fn predict(history: History, past: [DiskFailure], horizon: Horizon) -> List<
   claim (fails Untrainable)
     == (due.size > 0 and not has_both_outcomes(training.examples(history, past, horizon)))
 
-  ready = history.disks().filter(disk => standing(disk, past) is :ready)
+  if not history.disks().any(disk => standing(disk, past) is :ready) { return [] }
+  model = train(history, past, horizon)
+
+  // These hold a copy of most of the history, so they wait until training has freed its examples.
+  var ready = history.disks()
+  ready.retain(disk => standing(disk, past) is :ready)
 
   // Stating the order here saves the prover a long search.
   prove every j in 0..ready.size {
     every i in 0..j { ready[i].name < ready[j].name }
   }
 
-  if ready.is_empty() { return [] }
-
-  model = train(history, past, horizon)
   var predictions = List<Prediction>()
   for at, disk in ready {
     invariant are_scored(predictions, ready[..at], Logistic.score.calls)

@@ -17,7 +17,11 @@ pub proof fn reads_back_as_saved(history: History) {
 // The disk that has a name now.
 pub data Disk { name: DiskName, life: Life }
 
-pub fn History.new() -> History { History {} }
+pub fn History.new() -> History {
+  claim result.days.is_empty()
+
+  History {}
+}
 
 pub fn History.record(edit self, file: CounterFile) {
   // The day has exactly this file's readings, whatever it had before.
