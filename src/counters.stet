@@ -48,6 +48,14 @@ pub fn refuse_future(day: Date, today_in_utc: Date) {
 }
 
 pub fn parse(text: Str, today_in_utc: Date) -> CounterFile {
+  claim csv.decode<Row> failed _ or any csv.decode<Row> returned rows {
+    if is_valid(rows, today_in_utc) {
+      succeeds and result == from_rows(rows, today_in_utc)
+    } else {
+      fails
+    }
+  }
+
   from_rows(csv.decode<Row>(text, ',', csv.RecordOptions { trim_cells: true }), today_in_utc)
 }
 

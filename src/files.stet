@@ -28,6 +28,8 @@ port Files {
 default Files = LocalFiles {}
 
 pub fn read_counters(file: Path, today_in_utc: Date) -> CounterFile {
+  claim succeeds == Files.read_counters returned :ok(_)
+
   match Files.read_counters(file, today_in_utc) {
     :ok(counter_file) => counter_file
     :failed(e) => fail e
@@ -36,6 +38,8 @@ pub fn read_counters(file: Path, today_in_utc: Date) -> CounterFile {
 }
 
 pub fn read_failures(file: Path, today_in_utc: Date) -> List<DiskFailure> {
+  claim succeeds == Files.read_failures returned :ok(_)
+
   match Files.read_failures(file, today_in_utc) {
     :ok(past) => past
     :failed(e) => fail e
@@ -44,6 +48,8 @@ pub fn read_failures(file: Path, today_in_utc: Date) -> List<DiskFailure> {
 }
 
 pub fn read_history(file: Path) -> History {
+  claim succeeds == Files.read_history returned :ok(_)
+
   match Files.read_history(file) {
     :ok(history) => history
     :failed(e) => fail e
@@ -65,11 +71,27 @@ type LocalFiles {}
 
 LocalFiles is Files {
   fn read_counters(self, file: Path, today_in_utc: Date) -> Files.read_counters {
+    claim if result is :ok(counter_file) {
+      any io.read_text(from, _) returned text {
+        from == file and counters.parse(text, today_in_utc) == counter_file
+      }
+    } else {
+      io.read_text failed _ or counters.parse failed _
+    }
+
     text = io.read_text(file) catch e { return :failed(FileError { message: "{e}" }) }
     :ok(counters.parse(text, today_in_utc) catch e { return :failed(error_in(file, "{e}")) })
   }
 
   fn read_failures(self, file: Path, today_in_utc: Date) -> Files.read_failures {
+    claim if result is :ok(past) {
+      any io.read_text(from, _) returned text {
+        from == file and failures.parse(text, today_in_utc) == past
+      }
+    } else {
+      io.read_text failed _ or failures.parse failed _
+    }
+
     text = io.read_text(file) catch e { return :failed(FileError { message: "{e}" }) }
     :ok(failures.parse(text, today_in_utc) catch e { return :failed(error_in(file, "{e}")) })
   }
@@ -79,6 +101,8 @@ LocalFiles is Files {
       any io.read(from, _) returned saved {
         from == file and bytes.try_decode<History>(saved) == history
       }
+    } else {
+      io.read failed _ or any io.read returned saved { bytes.try_decode<History>(saved) is none }
     }
 
     :ok(decode_history(file, io.read(file)) catch e {
@@ -89,7 +113,7 @@ LocalFiles is Files {
   fn add_to_history(self, file: Path, added: [CounterFile]) -> Files.add_to_history {
     // All of the files go into one update, which `io.update` saves whole or not at all.
     claim never uses files except [io.update]
-    claim io.update.calls.size <= 1
+    claim io.update.calls.size == 1
     claim before io.update(updated) { updated == file }
     claim (result is :ok) == io.update returned _
 
