@@ -11,6 +11,9 @@
    `predict` fails and says so, even for a disk that has its week of readings.
 3. **How soon is "soon"?** Within 30 days of a disk's latest reading, unless the operator chooses
    another number.
+4. **Is a disk new after a listed failure, if its counters didn't fall?** No, since the spec only
+   knows a replacement by its counters. So a used spare whose reallocated sectors and hours are both
+   at least the old disk's is taken for that disk, and rule 3 can't protect its first six days.
 
 ## Rules that must always hold
 1. A disk gets no prediction until it has readings from seven separate days.
@@ -34,9 +37,12 @@
   failures. A failed disk that's read again after that day gets predictions again.
 - A probability is rounded to four places before it's compared with the threshold, so the number
   that's printed is the one that decides.
+- Disks with the same probability are listed in order of name.
 - When no disk is listed, standard output is empty.
 - `predict` warns of how many disks are waiting for their week, and of each failure that has no
   readings before it.
+- A failure belongs to the disk of that name that was last read before that day. If a disk has
+  several, the earliest counts, and the model learns nothing from its readings from that day on.
 - The model learns that a disk survived only from a day that's at least the horizon before its last
   reading or more than that before its failure. Recent failures count at once, so a short history
   errs toward higher probabilities.

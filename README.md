@@ -50,22 +50,57 @@ its replacement's first reading.
     2025-11-18,host9/bay7
 
 ## What's proved, and what isn't
-Proved:
-- A disk gets no prediction until it has readings from seven separate days since it was last
-  replaced. From then on, every run that succeeds gives it one, unless it's listed as having failed
-  on or after the day of its last reading.
-- Recording a file leaves its day with exactly that file's readings, and changes no other day.
+### Proved
+**Adding files**
+- Once a counter file's rows have been read, it's accepted exactly when it has a row, one date, no
+  disk twice, and no date after tomorrow. Each row becomes its own disk's reading.
+- `add` saves nothing until it has read every file, and then saves them all in one update. Each day
+  is left with exactly the readings of the last file for it, and no other day changes.
+- A saved history reads back as it was. `add` won't save over a file that doesn't read as a history,
+  and no other command writes any file.
+
+**Who gets a prediction**
 - A disk's history starts again exactly where its reallocated sectors or power-on hours fall from
   one reading to the next.
-- A prediction is picked for the list exactly when its probability is at or above the threshold.
+- A disk gets no prediction until it has readings from seven separate days since then. From then on
+  it gets exactly one, unless it's listed as having failed on or after the day of its last reading.
+- Its probability is Python's answer, give or take rounding, for a summary of its own last seven
+  readings. None of those is from before its history started again.
+- `predict` only fails if it can't read a file or print, if Python fails, or if a disk is due a
+  prediction and there's no failure or no survivor to learn from.
 
-Checked on every call: each probability that Python returns is between 0 and 1. If one isn't, the
-program stops with exit code 101, and lists nothing.
+**What the model learns from**
+- A failure is put down to the disk of that name that was last read before that day, and no other.
+- The model is trained once, on one example for each reading, from a disk's seventh on, whose
+  outcome is known. It *failed soon* if the disk's first failure came after that day and within the
+  horizon (`--within`). It *survived* if that failure came later, or if there's none and the disk
+  was read again at least the horizon later. There are no other examples.
 
-Only tested: reading the files, saving the history (through crashes, power cuts and runs at the same
-time), printing the list, summing up a week for the model, matching failures to readings, and all of
-the Python. The model has only been tried on made-up disks, and its probabilities are only as good as
-the failures that it has seen.
+**The list**
+- A disk is listed exactly when its probability is at or above the threshold, and only once. The
+  likeliest come first, and those that tie are in order of name.
+- When `predict` succeeds, that list is all that it prints on standard output. Each row has its own
+  disk's name, probability and last day.
 
+### Where the proofs stop
+- They only know of a replacement by its counters. A used disk whose reallocated sectors and hours
+  are both at least those of the old one is taken for the same disk.
+- They take the list of failures at its word, even if a date in it is late.
+- They end at the call that saves the history. That it's saved whole or not at all, through crashes,
+  power cuts and runs at the same time, is only tested. The file has no checksum, so a changed
+  number in it wouldn't be noticed.
+- They're about runs that don't panic or run out of memory.
+
+### Checked on every call
+Each probability that Python returns is between 0 and 1. If one isn't, the program stops with exit
+code 101, and lists nothing.
+
+### Only tested
+The command line, today's date, reading CSV, the warnings, the output of `disks`, the table's
+layout, and that a probability prints as the very number that was compared with the threshold. So is
+all of the Python, which is compared with a plain fit that's written in Stet. The model has only
+been tried on made-up disks, and its probabilities are only as good as the failures that it has seen.
+
+## Speed
 A year of 200 disks takes about 3 seconds to predict from. Five years of 1,000 disks takes about 70
 seconds and 1.2 GB, nearly all of that time in training.
