@@ -63,8 +63,10 @@ pub fn split(readings: [Reading]) -> List<Life> {
     invariant start <= at and (start < readings.size or at == readings.size)
     invariant lives.flat_map(life => life.readings) == readings[..start]
 
-    // The lives so far all end before the one that begins at `start`.
+    // Stating the order here saves the prover a long search.
     invariant are_in_order(lives)
+
+    // The lives so far all end before the one that begins at `start`.
     invariant every life in lives { start > 0 and life.latest().day <= readings[start - 1].day }
 
     next = readings.get(at + 1)
