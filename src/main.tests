@@ -212,6 +212,24 @@ test "predict says why it can't train, and points out a failure that matches no 
   })
 }
 
+test "a failure that's dated after the disk was replaced gets a warning" with scenarios {
+  with_tool(() => {
+    // "dead" is replaced on day 15, and its replacement is sound.
+    add_shop(14)
+    for number in 15..=30 {
+      write_file("night.csv", "{header}{day(number)},dead,0,0,{24 * (number - 14)},35\n")
+      expect diskwear("add night.csv") == CommandResult {}
+    }
+
+    expect predict_at("0.5").stderr == ""
+
+    write_file("failures.csv", "date,disk\n{day(23)},dead\n")
+    expect predict_at("0.5").stderr
+      == "diskwear: \"dead\" is listed as failing on 2020-01-23, but the disk that was first read "
+        + "on 2020-01-15 has a week of readings after that: check the date\n"
+  })
+}
+
 test "soon is 30 days unless the operator says otherwise" with scenarios {
   with_tool(() => {
     add_shop(14)
