@@ -1,5 +1,6 @@
-import ./counters { CounterFile, DiskName }
-import ./samples { counters_of, day }
+import ./counters { CounterFile, Counters, DiskName }
+import ./samples { counters_of, day, history_of }
+import ./training
 
 // Each disk is read on every day from its first to its last.
 fn shop(spans: [(DiskName, Int, Int)]) -> History {
@@ -30,4 +31,38 @@ test "each failure that has no reading before its day gets a warning" {
     `"a" has no readings before its failure on 2020-01-03`,
     `"b" has no readings before its failure on 2020-01-09`,
   ]
+}
+
+type Days = Int where 0 <= it <= 40
+
+// A disk at 50 degrees fails after its last reading. Its replacement runs at 30, and may be a used
+// spare whose counters are higher. The history ends when that has a week past the listed date.
+test "a failure is pinned on the disk that failed, or else there's a warning" (
+  age: Days,
+  gap: Days,
+  lateness: Days,
+  is_spare_used: Bool,
+) {
+  last_read = 8 + age
+  replaced = last_read + 1 + gap
+  listed = last_read + lateness
+  spare_hours = if is_spare_used { 1000 } else { 0 }
+
+  var files = List<(Int, Counters)>()
+  for number in 1..=last_read {
+    files.push((number, counters_of(500 + number, temperature: 50)))
+  }
+
+  for number in replaced..max(replaced, listed + 1) + 7 {
+    files.push((number, counters_of(spare_hours + number, temperature: 30)))
+  }
+
+  history = history_of(files)
+  past = [DiskFailure { date: day(listed), disk: "a" }]
+  blamed = training.examples(history, past, 100).filter(example => example.failed_soon)
+  is_right = blamed.size > 0
+    and blamed.all(example => example.summary.median_temperature == 50)
+    and history.disks()[0].life.first().day == day(replaced)
+
+  expect warnings(history, past).size == if is_right { 0 } else { 1 }
 }
