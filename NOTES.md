@@ -40,7 +40,7 @@
 - Disks with the same probability are listed in order of name.
 - When no disk is listed, standard output is empty.
 - `predict` warns of how many disks are waiting for their week, and of each failure that has no
-  readings before it.
+  readings before it, or whose disk has seven or more readings after it.
 - A failure belongs to the disk of that name that was last read before that day. If a disk has
   several, the earliest counts, and the model learns nothing from its readings from that day on.
 - The model learns that a disk survived only from a day that's at least the horizon before its last

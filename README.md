@@ -44,7 +44,8 @@ temperature is in °C. A disk's name can be anything that stays the same, such a
     2025-12-31,host4/bay4,112,3,20544,38
 
 The **list of failures** is yours to keep. Give the day that the disk failed, which mustn't be after
-its replacement's first reading.
+its replacement's first reading. A later date blames the replacement, and spoils the model. `predict`
+warns of that once the replacement has a week of readings after the date.
 
     date,disk
     2025-11-18,host9/bay7

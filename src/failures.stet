@@ -35,6 +35,23 @@ pub spec fn belongs_to(failure: DiskFailure, name: DiskName, lives: [Life], life
   }
 }
 
+// Returns the position in `lives` of the disk that a failure is put down to.
+pub fn find_owner(failure: DiskFailure, lives: [Life]) -> Size? {
+  proved require are_in_order(lives)
+
+  claim every at in 0..lives.size {
+    (result == at) == belongs_to(failure, failure.disk, lives, lives[at])
+  }
+
+  prove every at in 0..lives.size {
+    belongs_to(failure, failure.disk, lives, lives[at]) == spans(lives, at, failure.date)
+  } by {
+    owner_by_first_readings(failure, failure.disk, lives, at)
+  }
+
+  lives.find_last_where(life => life.first().day < failure.date)
+}
+
 // Returns the day on which `lives[at]` failed, if it did.
 pub fn day_of(failures: [DiskFailure], name: DiskName, lives: [Life], at: Size) -> Date? {
   require at < lives.size

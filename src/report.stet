@@ -49,11 +49,7 @@ pub fn predictions(listed: [Prediction]) -> Text {
 
 // Says what the predictions leave out, so that silence isn't taken for good health.
 pub fn warnings(history: History, past: [DiskFailure]) -> List<LogLine> {
-  var lines = List<LogLine>()
-  for failure in past {
-    if history.readings_of(failure.disk).any(reading => reading.day < failure.date) { continue }
-    lines.push("{failure.disk} has no readings before its failure on {failure.date}")
-  }
+  var lines = past.filter_map(failure => doubt_about(failure, history))
 
   waiting = history.disks().count(disk => forecast.standing(disk, past) is :waiting)
   if waiting > 0 {
@@ -61,4 +57,19 @@ pub fn warnings(history: History, past: [DiskFailure]) -> List<LogLine> {
   }
 
   lines
+}
+
+fn doubt_about(failure: DiskFailure, history: History) -> LogLine? {
+  lives = history.lives_of(failure.disk)
+  owner = failures.find_owner(failure, lives)
+    else return "{failure.disk} has no readings before its failure on {failure.date}"
+
+  // A failed disk may stay in its bay for a few days. If it seems to last a week, the date is
+  // probably late, and this is its replacement. Or else a used spare has been taken for it.
+  life = lives[owner]
+  if life.readings.count(reading => reading.day > failure.date) < week.days { return none }
+
+  listed: LogLine = "{failure.disk} is listed as failing on {failure.date}"
+  blamed: LogLine = "the disk that was first read on {life.first().day}"
+  "{listed}, but {blamed} has a week of readings after that: check the date"
 }

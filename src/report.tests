@@ -33,6 +33,12 @@ test "each failure that has no reading before its day gets a warning" {
   ]
 }
 
+test "a failed disk may be read on six more days without a warning" {
+  history = shop([("a", 1, 10)])
+  expect warned(history, [("a", 4)]) == []
+  expect warned(history, [("a", 3)]).size == 1
+}
+
 type Days = Int where 0 <= it <= 40
 
 // A disk at 50 degrees fails after its last reading. Its replacement runs at 30, and may be a used
