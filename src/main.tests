@@ -88,6 +88,23 @@ test "a history that's cut short anywhere is refused, and never overwritten" wit
   })
 }
 
+test "a history with a changed number is refused, and never overwritten" with scenarios {
+  with_tool(() => {
+    expect diskwear("add first.csv second.csv") == CommandResult {}
+    var saved = read_file_bytes("history") else panic("there's no history")
+
+    // One bit flips, so the last reading's 48 hours become 32.
+    hours_at = saved.find_last(48) else panic("the hours aren't there")
+    saved[hours_at] = 32
+    write_file("history", saved)
+    for command in ["disks", "add corrected.csv"] {
+      expect diskwear(command) == failure(`"history": it isn't a history file, or it's damaged`)
+    }
+
+    expect read_file_bytes("history") == saved
+  })
+}
+
 test "disks shows each disk's history, which starts again if it's replaced" with scenarios {
   with_tool(() => {
     expect diskwear("disks") == failure(`"history": no such file or folder`)
