@@ -105,6 +105,29 @@ test "a history with a changed number is refused, and never overwritten" with sc
   })
 }
 
+type Damage = flip(Bit) | overwrite(u8) | insert(u8) | remove
+type Bit = Int where 0 <= it <= 7
+
+test "a history that's damaged anywhere is refused" (damage: Damage) with scenarios {
+  with_tool(() => {
+    expect diskwear("add first.csv second.csv") == CommandResult {}
+    whole = read_file_bytes("history") else panic("there's no history")
+    for at in 0..whole.size {
+      var damaged = copy whole
+      match damage {
+        :flip(bit) => damaged[at] ^= u8(1) << bit
+        :overwrite(byte) => damaged[at] = byte
+        :insert(byte) => damaged.insert(at, byte)
+        :remove => _ = damaged.remove(at)
+      }
+
+      if damaged == whole { continue }
+      write_file("history", damaged)
+      expect diskwear("disks") == failure(`"history": it isn't a history file, or it's damaged`)
+    }
+  })
+}
+
 test "disks shows each disk's history, which starts again if it's replaced" with scenarios {
   with_tool(() => {
     expect diskwear("disks") == failure(`"history": no such file or folder`)
