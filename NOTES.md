@@ -46,4 +46,7 @@
 - The model learns that a disk survived only from a day that's at least the horizon before its last
   reading or more than that before its failure. Recent failures count at once, so a short history
   errs toward higher probabilities.
+- A damaged history is refused by every command, and has to be restored or added again from the
+  counter files. One from a release without checksums is taken on trust, and gains one at the next
+  `add`. Those releases then refuse it.
 - Nothing is ever dropped from the history, since replaced disks are what the model learns from.

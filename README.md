@@ -88,8 +88,7 @@ warns of that once the replacement has a week of readings after the date.
   are both at least those of the old one is taken for the same disk.
 - They take the list of failures at its word, even if a date in it is late.
 - They end at the call that saves the history. That it's saved whole or not at all, through crashes,
-  power cuts and runs at the same time, is only tested. The file has no checksum, so a changed
-  number in it wouldn't be noticed.
+  power cuts and runs at the same time, is only tested. So is that its checksum catches damage.
 - They're about runs that don't panic or run out of memory.
 
 ### Checked on every call

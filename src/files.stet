@@ -1,10 +1,10 @@
 // All of the program's file access. Each operation declares the file that it reads or writes.
-import bytes
 import io
 import time { Date }
 import ./counters { CounterFile }
 import ./failures { DiskFailure }
 import ./history { History, has_added }
+import ./history_file
 
 pub data FileError { message: LogLine }
 
@@ -98,11 +98,9 @@ LocalFiles is Files {
 
   fn read_history(self, file: Path) -> Files.read_history {
     claim if result is :ok(history) {
-      any io.read(from, _) returned saved {
-        from == file and bytes.try_decode<History>(saved) == history
-      }
+      any io.read(from, _) returned saved { from == file and history_file.decode(saved) == history }
     } else {
-      io.read failed _ or any io.read returned saved { bytes.try_decode<History>(saved) is none }
+      io.read failed _ or any io.read returned saved { history_file.decode(saved) is none }
     }
 
     :ok(decode_history(file, io.read(file)) catch e {
@@ -118,9 +116,11 @@ LocalFiles is Files {
     claim (result is :ok) == io.update returned _
 
     io.update(file, contents => {
-      claim if succeeds { bytes.spells(result, with_added(file, contents, added)) }
+      claim if succeeds {
+        result == history_file.encode(with_added(file, contents, added))
+      }
 
-      bytes.encode(with_added(file, contents, added))
+      history_file.encode(with_added(file, contents, added))
     }) catch e {
       return :failed(FileError { message: "{e}" })
     }
@@ -144,7 +144,7 @@ fn with_added(file: Path, contents: [u8]?, added: [CounterFile]) -> History {
 
 // A missing file is an empty history, but a damaged one is none.
 spec fn history_in(contents: [u8]?) -> History? {
-  if contents is some(saved) { bytes.try_decode<History>(saved) } else { History() }
+  if contents is some(saved) { history_file.decode(saved) } else { History() }
 }
 
 fn error_in(file: Path, problem: LogLine) -> FileError {
@@ -152,6 +152,5 @@ fn error_in(file: Path, problem: LogLine) -> FileError {
 }
 
 fn decode_history(file: Path, saved: [u8]) -> History {
-  bytes.try_decode<History>(saved)
-    else fail error_in(file, "it isn't a history file, or it's damaged")
+  history_file.decode(saved) else fail error_in(file, "it isn't a history file, or it's damaged")
 }

@@ -10,10 +10,6 @@ pub type History { pub readonly days: Map<Date, Map<DiskName, Counters>> = Map()
 
 pub History is Bytes { is_saved = true }
 
-pub proof fn reads_back_as_saved(history: History) {
-  claim bytes.is_copy(bytes.try_decode<History>(bytes.encode(history)), history)
-}
-
 // The disk that has a name now.
 pub data Disk { name: DiskName, life: Life }
 

@@ -1,10 +1,11 @@
 // These tests run the real main on a simulated machine.
-import bytes
+import codec
 import server/scenarios {
   CommandResult, check_all_or_nothing, check_concurrent, read_file, read_file_bytes, run_command,
   write_file,
 }
 import ./history { History }
+import ./history_file
 import ./samples { day, header }
 
 fn with_tool(scene: fn()) {
@@ -24,7 +25,7 @@ fn failure(message: Str) -> CommandResult {
 
 fn saved_history() -> History {
   saved = read_file_bytes("history") else panic("there's no history")
-  bytes.try_decode<History>(saved) else panic("the history is damaged")
+  history_file.decode(saved) else panic("the history is damaged")
 }
 
 test "a second file for a day replaces the first" with scenarios {
@@ -125,6 +126,24 @@ test "a history that's damaged anywhere is refused" (damage: Damage) with scenar
       write_file("history", damaged)
       expect diskwear("disks") == failure(`"history": it isn't a history file, or it's damaged`)
     }
+  })
+}
+
+test "a history from before there were checksums is kept, and gains one at the next add"
+    with scenarios {
+  // This is what `add first.csv second.csv` used to save.
+  earlier = "811b2464195647644161845a01c740f6b81aca00181e1818004162845a01c740f6b81aca00181e181800"
+    + "195747624161845a01c740f6b81aca00181e183005"
+
+  with_tool(() => {
+    expect diskwear("add first.csv second.csv") == CommandResult {}
+    shown = diskwear("disks")
+    checked = read_file_bytes("history")
+
+    write_file("history", codec.from_hex(earlier) else panic("it isn't hex"))
+    expect diskwear("disks") == shown
+    expect diskwear("add second.csv") == CommandResult {}
+    expect read_file_bytes("history") == checked
   })
 }
 
