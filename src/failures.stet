@@ -18,6 +18,13 @@ pub fn parse(text: Str, today_in_utc: Date) -> List<DiskFailure> {
     every failure in result { time.days_between(today_in_utc, failure.date) <= 1 }
   }
 
+  // A list that reads as CSV is only refused for such a date.
+  claim if fails {
+    csv.decode<DiskFailure> failed _ or any csv.decode<DiskFailure> returned rows {
+      any row in rows { time.days_between(today_in_utc, row.date) >= 2 }
+    }
+  }
+
   failures = csv.decode<DiskFailure>(text, ',', csv.RecordOptions { trim_cells: true })
 
   // A mistyped year would mark a working disk as failed, and so leave it without a prediction.
