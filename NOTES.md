@@ -14,6 +14,24 @@
 4. **Is a disk new after a listed failure, if its counters didn't fall?** No, since the spec only
    knows a replacement by its counters. So a used spare whose reallocated sectors and hours are both
    at least the old disk's is taken for that disk, and rule 3 can't protect its first six days.
+   The model learns nothing from that spare, even if it fails, and from its seventh reading
+   `predict` warns of it on every run. A listed failure could start the history again instead, but
+   a failed disk that's left in its bay would then go six days without a prediction.
+5. **What if a failure's date is after the disk was replaced?** It's taken at its word, so the
+   replacement is blamed, and worn disks get probabilities that are too low. `predict` warns once
+   the replacement has a week of readings after that date, but still prints its list. It could
+   refuse to instead, though a failed disk that was really read for another week looks the same.
+6. **Does the collector write one file a night for all of the disks?** That's assumed, so a second
+   file replaces the whole day. If it writes one for each host or disk, only the last one added is
+   kept, with no warning. Replacing only the disks that a file names would suit that, but a
+   corrected file could then never take a reading away.
+7. **Does a counter file always end with a line break?** That isn't assumed, since CSV needn't. So a
+   file that's cut short in a row's last number is accepted, and if that's a counter, the disk looks
+   replaced and is off the list for a week. Requiring the line break would catch that, though not a
+   cut between rows.
+8. **Should old readings get a warning?** They don't. If the collector stops, or leaves a disk out,
+   that disk keeps its last probability, and below the threshold nothing shows how old that is. A
+   warning would need a way to say that a disk was retired.
 
 ## Rules that must always hold
 1. A disk gets no prediction until it has readings from seven separate days.

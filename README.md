@@ -71,6 +71,8 @@ warns of that once the replacement has a week of readings after the date.
   prediction and there's no failure or no survivor to learn from.
 
 **What the model learns from**
+- Once the rows of the list of failures have been read, it's accepted, whole, exactly when it has no
+  date after tomorrow.
 - A failure is put down to the disk of that name that was last read before that day, and no other.
 - The model is trained once, on one example for each reading, from a disk's seventh on, whose
   outcome is known. It *failed soon* if the disk's first failure came after that day and within the
@@ -86,7 +88,8 @@ warns of that once the replacement has a week of readings after the date.
 ### Where the proofs stop
 - They only know of a replacement by its counters. A used disk whose reallocated sectors and hours
   are both at least those of the old one is taken for the same disk.
-- They take the list of failures at its word, even if a date in it is late.
+- They take both kinds of file at their word, even if a failure's date is late, or a counter file
+  was cut short and still reads as CSV.
 - They end at the call that saves the history. That it's saved whole or not at all, through crashes,
   power cuts and runs at the same time, is only tested. So is that its checksum catches damage.
 - They're about runs that don't panic or run out of memory.
