@@ -1,26 +1,6 @@
 # Notes
 
 ## Open questions about the spec
-1. **Which counters can "go backwards"?** Only reallocated sectors and power-on hours, which never
-   fall on one disk. A fall in either one means a new disk. Temperature falls on any cool day, and
-   pending sectors fall when a failing disk remaps them, so restarting on those would silence the
-   warning for the very disks that need it.
-2. **Where do past failures come from?** From a list of disks and dates that the operator keeps.
-   The model learns from the history's readings before those dates, so a shop starts by adding its
-   old counter files. There's no built-in model: without a failure and a survivor to learn from,
-   `predict` fails and says so, even for a disk that has its week of readings.
-3. **How soon is "soon"?** Within 30 days of a disk's latest reading, unless the operator chooses
-   another number.
-4. **Is a disk new after a listed failure, if its counters didn't fall?** No, since the spec only
-   knows a replacement by its counters. So a used spare whose reallocated sectors and hours are both
-   at least the old disk's is taken for that disk, and rule 3 can't protect its first six days.
-   The model learns nothing from that spare, even if it fails, and from its seventh reading
-   `predict` warns of it on every run. A listed failure could start the history again instead, but
-   a failed disk that's left in its bay would then go six days without a prediction.
-5. **What if a failure's date is after the disk was replaced?** It's taken at its word, so the
-   replacement is blamed, and worn disks get probabilities that are too low. `predict` warns once
-   the replacement has a week of readings after that date, but still prints its list. It could
-   refuse to instead, though a failed disk that was really read for another week looks the same.
 6. **Does the collector write one file a night for all of the disks?** That's assumed, so a second
    file replaces the whole day. If it writes one for each host or disk, only the last one added is
    kept, with no warning. Replacing only the disks that a file names would suit that, but a
@@ -37,8 +17,9 @@
 1. A disk gets no prediction until it has readings from seven separate days.
 2. A disk has one reading per day. A second file for a day replaces the first, and leaves the other
    days alone.
-3. When a disk's counters go backwards, its history starts again, and at no other time. A new disk
-   is never judged by the readings of the one that it replaced.
+3. When a disk's reallocated sectors or power-on hours fall, its history starts again, and at no
+   other time: not for a listed failure, nor for a fall in temperature or pending sectors. A new
+   disk is never judged by the readings of the one that it replaced.
 4. Every prediction is a probability between 0 and 1.
 5. A disk is listed exactly when its probability is at or above the threshold.
 6. A bad file, a crash or a second run at the same time never damages the history.
@@ -49,8 +30,15 @@
 - Of two files for one day in the same `add`, the later argument wins.
 - Replacements are found in the order of the days, not of the files' arrival, so a corrected file
   undoes a replacement that a bad one suggested.
+- A used spare whose reallocated sectors and hours are both at least the old disk's is taken for
+  that disk, so rule 3 can't protect its first six days. The model learns nothing from that spare,
+  even if it fails, and from its seventh reading `predict` warns of it on every run.
 - A counter file is bad if it has no rows, two dates, the same disk twice, or a blank or invalid cell.
 - A date in either kind of file may be at most one day after today in UTC.
+- Past failures come only from the operator's list. There's no built-in model, so without a failure
+  and a survivor to learn from, `predict` fails and says so, even for a disk that has its week.
+- Soon is within 30 days of a disk's latest reading, unless the operator chooses another number.
+- A failure's date is taken at its word. One that looks late gets a warning, and is never refused.
 - A disk that stops reporting keeps the prediction from its last readings, until it's on the list of
   failures. A failed disk that's read again after that day gets predictions again.
 - A probability is rounded to four places before it's compared with the threshold, so the number
