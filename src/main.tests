@@ -1,9 +1,10 @@
 // These tests run the real main on a simulated machine.
 import codec
 import server/scenarios {
-  CommandResult, check_all_or_nothing, check_concurrent, read_file, read_file_bytes, run_command,
-  write_file,
+  CommandResult, check_all_or_nothing, check_concurrent, move_clock, read_file, read_file_bytes,
+  run_command, write_file,
 }
+import time { Date }
 import ./history { History }
 import ./history_file
 import ./samples { day, header }
@@ -15,6 +16,11 @@ fn with_tool(scene: fn()) {
     write_file("second.csv", "{header}2020-01-02,a,5,0,48,30\n")
     scene()
   })
+}
+
+// Sets the program's clock to this time of day in UTC.
+fn set_today(today: Date, time_of_day: Duration = 12h) {
+  move_clock(today.start_of_day() + time_of_day - Clock.now())
 }
 
 fn diskwear(arguments: Str) -> CommandResult { run_command("--history history {arguments}") }
@@ -324,6 +330,32 @@ test "by the clock, both kinds of file may be dated tomorrow but no later" with 
     write_file("failures.csv", "date,disk\n{tomorrow},a\n")
     expect predict_at("0")
       == CommandResult { stderr: "diskwear: disks still waiting for 7 days of readings: 1\n" }
+  })
+}
+
+test "predict says that the readings are old, and which disks have stopped reporting"
+    with scenarios {
+  with_tool(() => {
+    set_today(Date { year: 2026, month: 12, day: 31 })
+    write_file(
+      "1.csv",
+      header
+        + "2025-03-01,month,0,0,100,30\n2025-03-01,failed,9,4,100,30\n"
+        + "2025-03-01,live,0,0,100,30\n",
+    )
+    write_file("2.csv", "{header}2025-03-28,recent,0,0,100,30\n2025-03-28,live,0,0,748,30\n")
+    write_file("3.csv", "{header}2025-03-31,live,0,0,820,30\n")
+    expect diskwear("add 1.csv 2.csv 3.csv") == CommandResult {}
+
+    write_file("failures.csv", "date,disk\n2025-03-02,failed")
+    expected = """
+      diskwear: no readings since 2025-03-31: check the collector
+      diskwear: month has not been read since 2025-03-01
+      diskwear: recent has not been read since 2025-03-28
+      diskwear: disks still waiting for 7 days of readings: 3
+
+      """
+    expect predict_at("0.9") == CommandResult { stderr: expected }
   })
 }
 
