@@ -359,6 +359,69 @@ test "predict says that the readings are old, and which disks have stopped repor
   })
 }
 
+// A generated disk. It was last read `behind` days before the history's newest day, and may be
+// listed as failing some days after that last reading, or before it.
+data Straggler { behind: DaysBehind, readings: ReadingCount, failure: Offset? }
+type DaysBehind = Int where 0 <= it <= 33
+type ReadingCount = Int where 1 <= it <= 8
+type Offset = Int where -2 <= it <= 2
+type CollectorLag = Int where -1 <= it <= 5
+
+test "whatever has fallen three days behind gets a warning, unless it's failed or retired" (
+  stragglers: [Straggler; 3],
+  lag: CollectorLag,
+  is_late_at_night: Bool,
+  can_train: Bool,
+  lists_all: Bool,
+) with scenarios {
+  newest = 100
+  var nights = Map.of_pairs([(newest, "{day(newest)},sound,0,0,9000,35\n")])
+  var past = "date,disk\n{day(10)},dead\n"
+  var expected = List<Text>()
+  if lag >= 3 {
+    expected.push("diskwear: no readings since {day(newest)}: check the collector")
+  }
+
+  for at, disk in stragglers {
+    last = newest - disk.behind
+    first = last - disk.readings + 1
+
+    // The names are in order here, but not in the files.
+    name = "host {at}/bay1"
+    for number in first..=last {
+      nights[number] = "{day(number)},{name},0,0,{number},35\n" + (nights.get(number) else "")
+    }
+
+    // A failure on or before a disk's first day was its predecessor's.
+    var has_failed = false
+    if disk.failure is some(offset) and last + offset <= newest + lag {
+      past.add("{day(last + offset)},{name}\n")
+      has_failed = offset >= 0 and last + offset > first
+    }
+
+    if 3 <= disk.behind <= 30 and not has_failed {
+      expected.push("diskwear: {name} has not been read since {day(last)}")
+    }
+  }
+
+  with_tool(() => {
+    set_today(day(newest + lag), if is_late_at_night { 23h + 59m } else { 0s })
+    add_shop(10)
+    for number, rows in nights { write_file("{number}.csv", "{header}{rows}") }
+    expect diskwear("add " + nights.map((number, _) => "{number}.csv").join(" "))
+      == CommandResult {}
+    write_file("failures.csv", past)
+
+    // No disk has been watched for 999 days, so none is known to have survived them.
+    within = if can_train { 3 } else { 999 }
+    threshold = if lists_all { 0 } else { 1 }
+    result = diskwear("predict --failures failures.csv --within {within} --threshold {threshold}")
+    expect result.exit_code == if can_train { 0 } else { 1 }
+    warned = result.stderr.lines().filter(line => line.contains(" since "))
+    expect warned.map(line => Text(line)) == expected
+  })
+}
+
 test "a threshold has to be a probability" with scenarios {
   threshold = each("-0.1", "1.01", "nan", "50%")
   with_tool(() => {
