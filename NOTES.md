@@ -9,9 +9,6 @@
    file that's cut short in a row's last number is accepted, and if that's a counter, the disk looks
    replaced and is off the list for a week. Requiring the line break would catch that, though not a
    cut between rows.
-8. **Should old readings get a warning?** They don't. If the collector stops, or leaves a disk out,
-   that disk keeps its last probability, and below the threshold nothing shows how old that is. A
-   warning would need a way to say that a disk was retired.
 
 ## Rules that must always hold
 1. A disk gets no prediction until it has readings from seven separate days.
@@ -23,6 +20,8 @@
 4. Every prediction is a probability between 0 and 1.
 5. A disk is listed exactly when its probability is at or above the threshold.
 6. A bad file, a crash or a second run at the same time never damages the history.
+7. `predict` warns whenever the collector, or a disk that isn't failed or retired, has fallen three
+   days behind.
 
 ## Other rules
 - The seven days needn't be in a row. The model sees a disk's last seven readings.
@@ -40,13 +39,16 @@
 - Soon is within 30 days of a disk's latest reading, unless the operator chooses another number.
 - A failure's date is taken at its word. One that looks late gets a warning, and is never refused.
 - A disk that stops reporting keeps the prediction from its last readings, until it's on the list of
-  failures. A failed disk that's read again after that day gets predictions again.
+  failures, even once it's taken to be retired. A failed disk that's read again after that day gets
+  predictions again, and so is warned of if it stops.
 - A probability is rounded to four places before it's compared with the threshold, so the number
   that's printed is the one that decides.
 - Disks with the same probability are listed in order of name.
 - When no disk is listed, standard output is empty.
 - `predict` warns of how many disks are waiting for their week, and of each failure that has no
   readings before it, or whose disk has seven or more readings after it.
+- The collector's warning comes first, then those of disks that haven't been read, then the rest.
+  If `predict` can't read the history or the list of failures, it gives that error and no warnings.
 - A failure belongs to the disk of that name that was last read before that day. If a disk has
   several, the earliest counts, and the model learns nothing from its readings from that day on.
 - The model learns that a disk survived only from a day that's at least the horizon before its last

@@ -15,6 +15,7 @@ This makes up a year of records for 200 disks, adds them to a history, and asks 
 
 It prints:
 
+    diskwear: no readings since 2025-12-31: check the collector
     diskwear: disks still waiting for 7 days of readings: 2
     DISK         PROBABILITY  LAST READ
     host4/bay4        0.9302  2025-12-31
@@ -33,6 +34,14 @@ Then run `add` and `predict` each night.
 
 Each needs `--history FILE`. The exit code is 0 whether or not disks are listed, 1 for a failure and
 2 for a wrong command line. Warnings and errors go to standard error.
+
+`predict` warns when readings stop coming, at any threshold, and even if it can't train:
+- `no readings since 2025-12-31: check the collector`, if the history's newest day is three or more
+  days before today in UTC.
+- `host3/bay1 has not been read since 2025-12-20`, for each disk whose last reading is 3 to 30 days
+  before the history's newest day, in order of name. That leaves out a disk that gets no prediction
+  because it's listed as having failed. **After 30 days a disk is taken to be retired, and the
+  warning stops.**
 
 ## Files
 Both are CSV with a heading. Columns may be in any order, and other columns are ignored.
@@ -85,6 +94,10 @@ warns of that once the replacement has a week of readings after the date.
 - When `predict` succeeds, that list is all that it prints on standard output. Each row has its own
   disk's name, probability and last day.
 
+**Readings that stop**
+- Once `predict` has read its files, and before it trains, it warns if the newest day is three or
+  more days old, and of each disk that's 3 to 30 days behind that day and not listed as failed.
+
 ### Where the proofs stop
 - They only know of a replacement by its counters. A used disk whose reallocated sectors and hours
   are both at least those of the old one is taken for the same disk.
@@ -99,9 +112,12 @@ Each probability that Python returns is between 0 and 1. If one isn't, the progr
 code 101, and lists nothing.
 
 ### Only tested
-The command line, today's date, reading CSV, the warnings, the output of `disks`, the table's
-layout, and that a probability prints as the very number that was compared with the threshold. So is
-all of the Python, which is compared with a plain fit that's written in Stet. The model has only
+The command line, today's date, reading CSV, the output of `disks`, the table's layout, and that a
+probability prints as the very number that was compared with the threshold. So is the rest about
+warnings: their words and order, that none is a false alarm, and those about failures and waiting
+disks.
+
+All of the Python is only tested too, against a plain fit that's written in Stet. The model has only
 been tried on made-up disks, and its probabilities are only as good as the failures that it has seen.
 
 ## Speed

@@ -52,6 +52,13 @@ pub spec fn has_added(was: History, files: [CounterFile], now: History) -> Bool 
   }
 }
 
+pub fn History.newest_day(self) -> Date? {
+  claim every day, _ in @days { result is some(newest) and day <= newest }
+  claim if result is some(newest) { @days.has(newest) }
+
+  @days.keys().max()
+}
+
 pub spec fn History.has_readings_of(self, name: DiskName) -> Bool {
   any _, disks in @days { disks.has(name) }
 }

@@ -36,6 +36,13 @@ Predict is cli.Cli {
   failures as "--failures FILE", threshold as "--threshold P", within as "--within DAYS"
 }
 
+fn warn(warnings: [LogLine]) {
+  claim Log.line.calls.size == warnings.size
+  claim every i, call in Log.line.calls { call.args.s == "diskwear: {warnings[i]}" }
+
+  for warning in warnings { Log.line("diskwear: {warning}") }
+}
+
 fn add(history_path: Path, counter_paths: [cli.File]) {
   // Nothing is saved until every file has been read, and then they all are, in the order given.
   claim files.Files.add_to_history.calls.size <= 1
@@ -78,6 +85,14 @@ fn predict(history_path: Path, options: Predict) {
     }
   }
 
+  // Every warning is given before it tries to train, so neither that nor the threshold can hide
+  // one.
+  claim before forecast.predict(history, past, _) {
+    any Clock.now returned now {
+      any warn(given) returned _ { given == report.warnings(history, past, time.date(now)) }
+    }
+  }
+
   // It has no reason of its own to fail.
   claim if fails {
     files.read_history failed _
@@ -87,8 +102,9 @@ fn predict(history_path: Path, options: Predict) {
   }
 
   history = files.read_history(history_path)
-  past = files.read_failures(options.failures.path(), time.date(Clock.now()))
-  for warning in report.warnings(history, past) { Log.line("diskwear: {warning}") }
+  today = time.date(Clock.now())
+  past = files.read_failures(options.failures.path(), today)
+  warn(report.warnings(history, past, today))
 
   predictions = forecast.predict(history, past, options.within)
   io.write_stdout(report.predictions(forecast.listed(predictions, options.threshold)))

@@ -18,7 +18,7 @@ fn with_tool(scene: fn()) {
   })
 }
 
-// Sets the program's clock to this time of day in UTC.
+// Sets the program's clock to this time of day in UTC, give or take a millisecond.
 fn set_today(today: Date, time_of_day: Duration = 12h) {
   move_clock(today.start_of_day() + time_of_day - Clock.now())
 }
@@ -204,7 +204,9 @@ test "two runs at once act as if one ran after the other" with scenarios {
 }
 
 // Adds days 1 to `last`. The disk "dead" fails on day 10, and "worn" goes the same way from day 8.
+// Today is then the last of them.
 fn add_shop(last: Size) {
+  set_today(day(last))
   write_file("failures.csv", "date,disk\n{day(10)},dead\n")
   for number in 1..=last {
     var text = "{header}{day(number)},sound,0,0,{24 * number},35\n"
@@ -271,7 +273,8 @@ test "predict says why it can't train, and points out a failure that matches no 
     add_shop(14)
     write_file("failures.csv", "date,disk\n2020-01-10,daed\n")
     expect predict_at("0.5") == failure(
-      "\"daed\" has no readings before its failure on 2020-01-10\n"
+      "dead has not been read since 2020-01-09\n"
+        + "diskwear: \"daed\" has no readings before its failure on 2020-01-10\n"
         + "diskwear: can't train: no listed failure came within 3 days of a week of readings"
     )
   })
@@ -281,16 +284,20 @@ test "a failure that's dated after the disk was replaced gets a warning" with sc
   with_tool(() => {
     // "dead" is replaced on day 15, and its replacement is sound.
     add_shop(14)
+    set_today(day(30))
     for number in 15..=30 {
       write_file("night.csv", "{header}{day(number)},dead,0,0,{24 * (number - 14)},35\n")
       expect diskwear("add night.csv") == CommandResult {}
     }
 
-    expect predict_at("0.5").stderr == ""
+    unread = "diskwear: sound has not been read since 2020-01-14\n"
+      + "diskwear: worn has not been read since 2020-01-14\n"
+    expect predict_at("0.5").stderr == unread
 
     write_file("failures.csv", "date,disk\n{day(23)},dead\n")
     expect predict_at("0.5").stderr
-      == "diskwear: \"dead\" is listed as failing on 2020-01-23, but the disk that was first read "
+      == unread
+        + "diskwear: \"dead\" is listed as failing on 2020-01-23, but the disk that was first read "
         + "on 2020-01-15 has a week of readings after that: check the date\n"
   })
 }
@@ -405,8 +412,8 @@ test "whatever has fallen three days behind gets a warning, unless it's failed o
   }
 
   with_tool(() => {
-    set_today(day(newest + lag), if is_late_at_night { 23h + 59m } else { 0s })
     add_shop(10)
+    set_today(day(newest + lag), if is_late_at_night { 23h + 59m } else { 1s })
     for number, rows in nights { write_file("{number}.csv", "{header}{rows}") }
     expect diskwear("add " + nights.map((number, _) => "{number}.csv").join(" "))
       == CommandResult {}

@@ -1,9 +1,16 @@
 // Lays out what the commands print.
+import system
+import time { Date }
 import unicode
 import ./failures { DiskFailure }
 import ./forecast { Prediction }
-import ./history { History }
+import ./history { Disk, History }
 import ./week
+
+const days_until_overdue = 3
+
+// A disk that hasn't been read for longer than this is taken to be retired.
+const days_until_retired = 30
 
 // Shows how much history each disk has, since it was last replaced.
 pub fn disks(history: History) -> Text {
@@ -48,15 +55,52 @@ pub fn predictions(listed: [Prediction]) -> Text {
 }
 
 // Says what the predictions leave out, so that silence isn't taken for good health.
-pub fn warnings(history: History, past: [DiskFailure]) -> List<LogLine> {
-  var lines = past.filter_map(failure => doubt_about(failure, history))
+pub fn warnings(history: History, past: [DiskFailure], today_in_utc: Date) -> List<LogLine> {
+  // Nothing falls three days behind in silence, unless it's a disk that has failed or is retired.
+  claim if history.newest_day() is some(newest) and time.days_between(newest, today_in_utc) >= 3 {
+    result.has(collector_warning(newest))
+  }
 
-  waiting = history.disks().count(disk => forecast.standing(disk, past) is :waiting)
+  claim if history.newest_day() is some(newest) {
+    every disk in history.disks() {
+      if 3 <= time.days_between(disk.life.latest().day, newest) <= 30 {
+        forecast.standing(disk, past) is :gone or result.has(unread_warning(disk))
+      }
+    }
+  }
+
+  current = history.disks()
+  var lines = List<LogLine>()
+  if history.newest_day() is some(newest) {
+    if time.days_between(newest, today_in_utc) >= days_until_overdue {
+      lines.push(collector_warning(newest))
+    }
+
+    overdue = current.filter(disk => is_overdue(disk, past, newest))
+    lines.append(overdue.map(disk => unread_warning(disk)))
+  }
+
+  lines.append(past.filter_map(failure => doubt_about(failure, history)))
+
+  waiting = current.count(disk => forecast.standing(disk, past) is :waiting)
   if waiting > 0 {
     lines.push("disks still waiting for {week.days} days of readings: {waiting}")
   }
 
   lines
+}
+
+// A disk is measured against the history's newest day and not today, so that a collector that stops
+// doesn't make every disk overdue, and then retire them all.
+fn is_overdue(disk: Disk, past: [DiskFailure], newest: Date) -> Bool {
+  days_until_overdue <= time.days_between(disk.life.latest().day, newest) <= days_until_retired
+    and forecast.standing(disk, past) is not :gone
+}
+
+fn collector_warning(newest: Date) -> LogLine { "no readings since {newest}: check the collector" }
+
+fn unread_warning(disk: Disk) -> LogLine {
+  "{system.unquoted_line(disk.name)} has not been read since {disk.life.latest().day}"
 }
 
 fn doubt_about(failure: DiskFailure, history: History) -> LogLine? {

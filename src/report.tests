@@ -16,12 +16,13 @@ fn shop(spans: [(DiskName, Int, Int)]) -> History {
 
 fn warned(history: History, failed: [(DiskName, Int)]) -> List<Text> {
   past = failed.map(((disk, number)) => DiskFailure { date: day(number), disk })
-  warnings(history, past).map(line => Text("{line}"))
+  warnings(history, past, day(10)).map(line => Text("{line}"))
 }
 
 test "every disk that's short of its week is counted, unless it has failed" {
   history = shop([("ready", 4, 10), ("six", 5, 10), ("one", 10, 10), ("dead", 1, 3)])
-  expect warned(history, []) == ["disks still waiting for 7 days of readings: 3"]
+  expect warned(history, [])
+    == ["dead has not been read since 2020-01-03", "disks still waiting for 7 days of readings: 3"]
   expect warned(history, [("dead", 4)]) == ["disks still waiting for 7 days of readings: 2"]
   expect warned(shop([("ready", 4, 10)]), []) == []
 }
@@ -31,6 +32,34 @@ test "each failure that has no reading before its day gets a warning" {
     `"a" has no readings before its failure on 2020-01-03`,
     `"b" has no readings before its failure on 2020-01-09`,
   ]
+}
+
+test "the collector is overdue from the third day, unless there are no readings at all" {
+  history = shop([("a", 1, 10)])
+  expect warnings(history, [], day(each(9, 10, 12))).is_empty()
+  expect warnings(history, [], day(each(13, 9999)))
+    == ["no readings since 2020-01-10: check the collector"]
+  expect warnings(History(), [], day(13)).is_empty()
+}
+
+test "a disk is overdue from 3 to 30 days before the newest day, both included" {
+  (newest, count) = each((12, 0), (13, 1), (40, 1), (41, 0))
+  var history = shop([("a", 1, 10)])
+  history.record(CounterFile { day: day(newest), disks: Map.of_pairs([("b", counters_of(0))]) })
+  expect warned(history, []).count(line => line == "a has not been read since 2020-01-10") == count
+}
+
+test "a disk that was read after its failure, or that replaced a failed one, can be overdue" {
+  var history = history_of([(1, counters_of(900)), (2, counters_of(924)), (3, counters_of(0))])
+  history.record(CounterFile { day: day(10), disks: Map.of_pairs([("b", counters_of(0))]) })
+  expect warned(history, [("a", 3)])[0] == "a has not been read since 2020-01-03"
+  expect warned(shop([("a", 1, 7), ("b", 1, 10)]), [("a", 6)])
+    == ["a has not been read since 2020-01-07"]
+}
+
+test "a line break in a disk's name can't start a warning of its own" {
+  expect warned(shop([("a\nb", 1, 7), ("c", 1, 10)]), [])
+    == [`a\x0ab has not been read since 2020-01-07`]
 }
 
 test "a failed disk may be read on six more days without a warning" {
@@ -52,6 +81,7 @@ test "a failure is pinned on the disk that failed, or else there's a warning" (
   last_read = 8 + age
   replaced = last_read + 1 + gap
   listed = last_read + lateness
+  last_day = max(replaced, listed + 1) + 6
   spare_hours = if is_spare_used { 1000 } else { 0 }
 
   var files = List<(Int, Counters)>()
@@ -59,7 +89,7 @@ test "a failure is pinned on the disk that failed, or else there's a warning" (
     files.push((number, counters_of(500 + number, temperature: 50)))
   }
 
-  for number in replaced..max(replaced, listed + 1) + 7 {
+  for number in replaced..=last_day {
     files.push((number, counters_of(spare_hours + number, temperature: 30)))
   }
 
@@ -70,5 +100,5 @@ test "a failure is pinned on the disk that failed, or else there's a warning" (
     and blamed.all(example => example.summary.median_temperature == 50)
     and history.disks()[0].life.first().day == day(replaced)
 
-  expect warnings(history, past).size == if is_right { 0 } else { 1 }
+  expect warnings(history, past, day(last_day)).size == if is_right { 0 } else { 1 }
 }
