@@ -80,6 +80,24 @@ test "a bad file leaves the history as it was, wherever it is among the good one
   })
 }
 
+const cut_short = "it doesn't end with a line break, so it may have been cut short"
+
+test "a counter file that's cut short in its last number is refused" with scenarios {
+  with_tool(() => {
+    expect diskwear("add first.csv") == CommandResult {}
+    saved = read_file_bytes("history")
+    write_file("good.csv", "{header}2025-03-02,c,5,0,14342,32\n")
+    write_file(
+      "cut.csv",
+      "date,disk,temperature,pending_sectors,reallocated_sectors,power_on_hours\n"
+        + "2025-03-03,c,32,0,5,143",
+    )
+
+    expect diskwear("add good.csv cut.csv") == failure("\"cut.csv\": {cut_short}")
+    expect read_file_bytes("history") == saved
+  })
+}
+
 test "a history that's cut short anywhere is refused, and never overwritten" with scenarios {
   with_tool(() => {
     expect diskwear("add first.csv second.csv") == CommandResult {}
