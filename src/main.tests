@@ -98,6 +98,40 @@ test "a counter file that's cut short in its last number is refused" with scenar
   })
 }
 
+test "a counter file that's cut in the middle of a row never changes the history" with scenarios {
+  last_column = each(0..7)
+  ending = each("\n", "\r\n")
+  cells: List<List<Text>> = [
+    [
+      "date", "disk", "reallocated_sectors", "pending_sectors", "power_on_hours", "temperature",
+      "x",
+    ],
+    ["2020-01-01", "café", "112", "30", "14342", "-12", ""],
+    ["2020-01-01", "\"two{ending}lines\"", "10", "25", "900", "41", "\"a, b\""],
+  ]
+
+  rows = cells.map(row => (row[last_column + 1..] + row[..last_column + 1]).join(",") + ending)
+  with_tool(() => {
+    expect diskwear("add first.csv") == CommandResult {}
+    saved = read_file_bytes("history")
+    for at, row in reverse rows {
+      for size in reverse 1..row.size {
+        cut = concat([rows[..at].join(""), row.bytes[..size]])
+        write_file("cut.csv", cut)
+        result = diskwear("add second.csv cut.csv")
+        expect read_file_bytes("history") == saved
+
+        problem = if cut.ends_with("\n") { `"a quote isn't closed, on line 3"` } else { cut_short }
+        expect result == failure("\"cut.csv\": {problem}")
+      }
+    }
+
+    write_file("whole.csv", rows.join(""))
+    expect diskwear("add whole.csv").exit_code == 0
+    expect saved_history().days[day(1)]["café"].power_on_hours == 14342
+  })
+}
+
 test "a history that's cut short anywhere is refused, and never overwritten" with scenarios {
   with_tool(() => {
     expect diskwear("add first.csv second.csv") == CommandResult {}
