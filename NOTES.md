@@ -5,10 +5,6 @@
    file replaces the whole day. If it writes one for each host or disk, only the last one added is
    kept, with no warning. Replacing only the disks that a file names would suit that, but a
    corrected file could then never take a reading away.
-7. **Does a counter file always end with a line break?** That isn't assumed, since CSV needn't. So a
-   file that's cut short in a row's last number is accepted, and if that's a counter, the disk looks
-   replaced and is off the list for a week. Requiring the line break would catch that, though not a
-   cut between rows.
 
 ## Rules that must always hold
 1. A disk gets no prediction until it has readings from seven separate days.
@@ -22,6 +18,7 @@
 6. A bad file, a crash or a second run at the same time never damages the history.
 7. `predict` warns whenever the collector, or a disk that isn't failed or retired, has fallen three
    days behind.
+8. A counter file that's cut in the middle of a row never changes the history.
 
 ## Other rules
 - The seven days needn't be in a row. The model sees a disk's last seven readings.
@@ -33,6 +30,7 @@
   that disk, so rule 3 can't protect its first six days. The model learns nothing from that spare,
   even if it fails, and from its seventh reading `predict` warns of it on every run.
 - A counter file is bad if it has no rows, two dates, the same disk twice, or a blank or invalid cell.
+  One with no final line break, even an empty one, is refused for that, whatever else is wrong.
 - A date in either kind of file may be at most one day after today in UTC.
 - Past failures come only from the operator's list. There's no built-in model, so without a failure
   and a survivor to learn from, `predict` fails and says so, even for a disk that has its week.

@@ -52,9 +52,13 @@ temperature is in °C. A disk's name can be anything that stays the same, such a
     date,disk,reallocated_sectors,pending_sectors,power_on_hours,temperature
     2025-12-31,host4/bay4,112,3,20544,38
 
-The **list of failures** is yours to keep. Give the day that the disk failed, which mustn't be after
-its replacement's first reading. A later date blames the replacement, and spoils the model. `predict`
-warns of that once the replacement has a week of readings after the date.
+It has to end with a line break, LF or CRLF, or it's refused as one that may have been cut short.
+**A cut between rows can't be seen,** since it looks like a night with fewer disks.
+
+The **list of failures** is yours to keep, and needn't end with a line break. Give the day that the
+disk failed, which mustn't be after its replacement's first reading. A later date blames the
+replacement, and spoils the model. `predict` warns of that once the replacement has a week of
+readings after the date.
 
     date,disk
     2025-11-18,host9/bay7
@@ -62,6 +66,7 @@ warns of that once the replacement has a week of readings after the date.
 ## What's proved, and what isn't
 ### Proved
 **Adding files**
+- A counter file that doesn't end with a line break is refused.
 - Once a counter file's rows have been read, it's accepted exactly when it has a row, one date, no
   disk twice, and no date after tomorrow. Each row becomes its own disk's reading.
 - `add` saves nothing until it has read every file, and then saves them all in one update. Each day
@@ -102,7 +107,8 @@ warns of that once the replacement has a week of readings after the date.
 - They only know of a replacement by its counters. A used disk whose reallocated sectors and hours
   are both at least those of the old one is taken for the same disk.
 - They take both kinds of file at their word, even if a failure's date is late, or a counter file
-  was cut short and still reads as CSV.
+  was cut between rows. That a cut just after a line break in a quoted cell is refused is only
+  tested.
 - They end at the call that saves the history. That it's saved whole or not at all, through crashes,
   power cuts and runs at the same time, is only tested. So is that its checksum catches damage.
 - They're about runs that don't panic or run out of memory.

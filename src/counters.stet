@@ -27,11 +27,19 @@ data Row {
 
 Row is csv.Csv
 
-pub type Problem = no_readings | mixed_days(Date, Date) | repeated_disk(DiskName) | future_day(Date)
+pub type Problem =
+  | cut_short
+  | not_utf8
+  | no_readings
+  | mixed_days(Date, Date)
+  | repeated_disk(DiskName)
+  | future_day(Date)
 
 pub Problem is Shown {
   fn text(self) -> LogLine {
     match self {
+      :cut_short => "it doesn't end with a line break, so it may have been cut short"
+      :not_utf8 => "it isn't UTF-8 text"
       :no_readings => "it has no readings"
       :mixed_days(one, other) => "it has readings for both {one} and {other}"
       :repeated_disk(disk) => "it has two readings for {disk}"
@@ -47,7 +55,21 @@ pub fn refuse_future(day: Date, today_in_utc: Date) {
   if time.days_between(today_in_utc, day) > 1 { fail Problem.future_day(day) }
 }
 
-pub fn parse(text: Str, today_in_utc: Date) -> CounterFile {
+// This takes bytes, so that a cut inside a character is reported as a cut.
+pub fn parse(contents: [u8], today_in_utc: Date) -> CounterFile {
+  claim if contents.last() != '\n' {
+    fails Problem.cut_short
+  } else if contents.utf8() is some(text) {
+    parse_text failed _ or (succeeds and result == parse_text(text, today_in_utc))
+  } else {
+    fails Problem.not_utf8
+  }
+
+  if not contents.ends_with("\n") { fail Problem.cut_short }
+  parse_text(contents.utf8() else fail Problem.not_utf8, today_in_utc)
+}
+
+fn parse_text(text: Str, today_in_utc: Date) -> CounterFile {
   claim csv.decode<Row> failed _ or any csv.decode<Row> returned rows {
     if is_valid(rows, today_in_utc) {
       succeeds and result == from_rows(rows, today_in_utc)

@@ -14,18 +14,20 @@ test "a file gives its day and each disk's counters" {
 test "the order of columns, other columns and spaces around cells don't matter" {
   text = "temperature,model,power_on_hours,pending_sectors,reallocated_sectors,disk,date\r\n"
     + "41,X9, 300,2,1, sda ,2020-01-03\r\n"
-  expect parse(text, day(10)) == parse_rows("2020-01-03,sda,1,2,300,41")
+  expect parse(text, day(10)) == parse_rows("2020-01-03,sda,1,2,300,41\n")
 }
 
 test "a file has one day, and one reading for each disk" {
   expect parse_rows("") fails Problem.no_readings
-  expect parse_rows("2020-01-03,a,0,0,1,30\n2020-01-04,b,0,0,1,30") fails Problem.mixed_days(_, _)
-  expect parse_rows("2020-01-03,a,0,0,1,30\n2020-01-03,a,0,0,1,30") fails Problem.repeated_disk("a")
+  expect parse_rows("2020-01-03,a,0,0,1,30\n2020-01-04,b,0,0,1,30\n") fails Problem.mixed_days(_, _)
+  expect parse_rows("2020-01-03,a,0,0,1,30\n2020-01-03,a,0,0,1,30\n") fails Problem.repeated_disk(
+    "a"
+  )
 }
 
 test "a file may be for tomorrow in UTC, but no later" {
-  expect parse_rows("2020-01-11,a,0,0,1,30").day == day(11)
-  expect parse_rows("2020-01-12,a,0,0,1,30") fails Problem.future_day(_)
+  expect parse_rows("2020-01-11,a,0,0,1,30\n").day == day(11)
+  expect parse_rows("2020-01-12,a,0,0,1,30\n") fails Problem.future_day(_)
 }
 
 test "a cell that isn't valid is refused, with its line" {
@@ -38,5 +40,17 @@ test "a cell that isn't valid is refused, with its line" {
     "2020-01-03,a,0,0,1,warm",
   )
 
-  expect parse_rows(row) fails csv.RecordError { line: 2, .. }
+  expect parse_rows("{row}\n") fails csv.RecordError { line: 2, .. }
+}
+
+test "a file has to end with a line break, whatever else is wrong with it" {
+  text = each("", "date,di", header.trim(), "{header}2020-01-03,a,0,0,1,30\r", "{header}x\n ")
+  expect parse(text, day(10)) fails Problem.cut_short
+}
+
+test "a whole file that isn't UTF-8 is refused for that" {
+  expect parse(
+    concat([header, "2020-01-03,caf", [0xe9], ",0,0,1,30\n"]),
+    day(10),
+  ) fails Problem.not_utf8
 }

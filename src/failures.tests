@@ -6,6 +6,10 @@ test "the list has a date and a disk in each row, and may be empty" {
   expect parse("date,disk\n", day(10)) == []
 }
 
+test "the list is typed by hand, so it needn't end with a line break" {
+  expect parse("date,disk\n2020-01-03,sda", day(10)) == [DiskFailure { date: day(3), disk: "sda" }]
+}
+
 test "a failure in the future is refused" {
   expect parse("date,disk\n2020-01-11,sda\n", day(10)).size == 1
   expect parse(

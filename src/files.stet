@@ -72,15 +72,15 @@ type LocalFiles {}
 LocalFiles is Files {
   fn read_counters(self, file: Path, today_in_utc: Date) -> Files.read_counters {
     claim if result is :ok(counter_file) {
-      any io.read_text(from, _) returned text {
-        from == file and counters.parse(text, today_in_utc) == counter_file
+      any io.read(from, _) returned contents {
+        from == file and counters.parse(contents, today_in_utc) == counter_file
       }
     } else {
-      io.read_text failed _ or counters.parse failed _
+      io.read failed _ or counters.parse failed _
     }
 
-    text = io.read_text(file) catch e { return :failed(FileError { message: "{e}" }) }
-    :ok(counters.parse(text, today_in_utc) catch e { return :failed(error_in(file, "{e}")) })
+    contents = io.read(file) catch e { return :failed(FileError { message: "{e}" }) }
+    :ok(counters.parse(contents, today_in_utc) catch e { return :failed(error_in(file, "{e}")) })
   }
 
   fn read_failures(self, file: Path, today_in_utc: Date) -> Files.read_failures {
