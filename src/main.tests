@@ -57,6 +57,32 @@ test "of two files for one day in the same add, the later one wins" with scenari
   })
 }
 
+fn drop_warning(file: Str, date: Str, count: Int) -> Text {
+  "diskwear: {file} replaces {date}, and drops the readings of disks: {count}\n"
+}
+
+test "a file for each host keeps only the last, and add says what it dropped" with scenarios {
+  with_tool(() => {
+    write_file("host1.csv", "{header}2025-03-01,a,0,0,100,30\n2025-03-01,b,0,0,200,31\n")
+    write_file("host2.csv", "{header}2025-03-01,c,5,0,14318,32\n")
+    expect diskwear("add host1.csv host2.csv")
+      == CommandResult { stderr: drop_warning("host2.csv", "2025-03-01", 2) }
+
+    expected = """
+      DISK  DAYS  FIRST READ  LAST READ
+      c        1  2025-03-01  2025-03-01
+
+      """
+    expect diskwear("disks") == CommandResult { stdout: expected }
+
+    // This has more disks than the day had, but it lacks one of them.
+    again = "{header}2025-03-01,d,0,0,1,30\n2025-03-01,e,0,0,1,30\n"
+    write_file("again.csv", again.replace("\n", "\r\n"))
+    expect diskwear("add again.csv")
+      == CommandResult { stderr: drop_warning("again.csv", "2025-03-01", 1) }
+  })
+}
+
 test "a bad file leaves the history as it was, wherever it is among the good ones" with scenarios {
   arguments = each(
     "bad.csv corrected.csv second.csv",
