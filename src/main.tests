@@ -4,6 +4,7 @@ import server/scenarios {
   CommandResult, check_all_or_nothing, check_concurrent, move_clock, read_file, read_file_bytes,
   run_command, write_file,
 }
+import sim
 import time { Date }
 import ./history { History }
 import ./history_file
@@ -80,6 +81,75 @@ test "a file for each host keeps only the last, and add says what it dropped" wi
     write_file("again.csv", again.replace("\n", "\r\n"))
     expect diskwear("add again.csv")
       == CommandResult { stderr: drop_warning("again.csv", "2025-03-01", 1) }
+  })
+}
+
+// A generated counter file, which has each of the disks a, b and c if its bit is set.
+data Delivery { number: DeliveryDay, disks: DiskBits, ends_add: Bool }
+type DeliveryDay = Int where 1 <= it <= 3
+type DiskBits = Int where 0 <= it <= 7
+
+test "no add takes a reading away without a new one or a warning" (deliveries: List<Delivery>)
+    with scenarios {
+  with_tool(() => {
+    var saved = Set<(Int, Text)>(), held = Set<(Int, Text)>()
+    var command = "add", warnings = "", is_bad = false
+    for at, file in deliveries {
+      var text = copy header, dropped = 0
+      for bit, name in ["a", "b", "c"] {
+        if ((file.disks >> bit) & 1) == 1 {
+          text.add("{day(file.number)},{name},0,0,{at},35\n")
+          held.add((file.number, name))
+        } else if held.swap_remove((file.number, name)) {
+          dropped += 1
+        }
+      }
+
+      write_file("{at}.csv", text)
+      command.add(" {at}.csv")
+      if dropped > 0 {
+        warnings.add(drop_warning("{at}.csv", "{day(file.number)}", dropped))
+      }
+
+      // A file with no disks is bad, so its add changes nothing and warns of nothing.
+      if file.disks == 0 { is_bad = true }
+      if not file.ends_add and at + 1 < deliveries.size { continue }
+
+      result = diskwear(command)
+      if is_bad {
+        expect result.exit_code == 1 and not result.stderr.contains("drops")
+        held = saved
+      } else {
+        expect result == CommandResult { stderr: warnings }
+        expect saved_history().days.map((_, disks) => disks.size).sum() == held.size
+        saved = held
+      }
+
+      (command, warnings, is_bad) = ("add", "", false)
+    }
+  })
+}
+
+test "of two adds at once for one day, the one that saves last warns" with scenarios {
+  operation = each(1..=30)
+  with_tool(() => {
+    write_file("other.csv", "{header}2020-01-01,c,0,0,24,30\n")
+    (first, other) = sim.pause_at_file_operation(
+      operation,
+      1s,
+      () => diskwear("add first.csv"),
+      _ => diskwear("add other.csv"),
+    )
+
+    if operation == 30 { expect other is none }  // So no operation was left out.
+    second = other else return
+    quiet = CommandResult {}
+    expect (first, second)
+      == if saved_history().days[day(1)].has("c") {
+        (quiet, CommandResult { stderr: drop_warning("other.csv", "2020-01-01", 2) })
+      } else {
+        (CommandResult { stderr: drop_warning("first.csv", "2020-01-01", 1) }, quiet)
+      }
   })
 }
 
