@@ -1,10 +1,11 @@
 # Notes
 
 ## Open questions about the spec
-6. **Does the collector write one file a night for all of the disks?** That's assumed, so a second
-   file replaces the whole day. If it writes one for each host or disk, only the last one added is
-   kept, with no warning. Replacing only the disks that a file names would suit that, but a
-   corrected file could then never take a reading away.
+1. **Should `add` warn of dropped readings before it saves?** It warns just after, since an `add`
+   that fails mustn't warn. So one that's killed in that instant, or whose disk fails at the last
+   sync, may have replaced the day with no warning, and a second try finds nothing to drop. Its exit
+   code isn't 0, but it's a gap in rule 9. Warning first would close that, at the cost of a false
+   warning whenever the save then fails.
 
 ## Rules that must always hold
 1. A disk gets no prediction until it has readings from seven separate days.
@@ -19,10 +20,11 @@
 7. `predict` warns whenever the collector, or a disk that isn't failed or retired, has fallen three
    days behind.
 8. A counter file that's cut in the middle of a row never changes the history.
+9. No `add` takes a disk's reading for a day away without a new one or a warning.
 
 ## Other rules
 - The seven days needn't be in a row. The model sees a disk's last seven readings.
-- A disk that's missing from a day's second file loses that day's reading.
+- A file that drops readings gets its warning even if a later argument brings those disks back.
 - Of two files for one day in the same `add`, the later argument wins.
 - Replacements are found in the order of the days, not of the files' arrival, so a corrected file
   undoes a replacement that a bad one suggested.

@@ -35,6 +35,10 @@ Then run `add` and `predict` each night.
 Each needs `--history FILE`. The exit code is 0 whether or not disks are listed, 1 for a failure and
 2 for a wrong command line. Warnings and errors go to standard error.
 
+**A night's disks all belong in one file,** since a second file replaces the whole day. For each file
+that lacks disks which its day had just before, from the history or from an earlier argument, `add`
+warns `one.csv replaces 2025-12-31, and drops the readings of disks: 199`. It still exits with 0.
+
 `predict` warns when readings stop coming, at any threshold, and even if it can't train:
 - `no readings since 2025-12-31: check the collector`, if the history's newest day is three or more
   days before today in UTC.
@@ -71,6 +75,9 @@ readings after the date.
   disk twice, and no date after tomorrow. Each row becomes its own disk's reading.
 - `add` saves nothing until it has read every file, and then saves them all in one update. Each day
   is left with exactly the readings of the last file for it, and no other day changes.
+- The update counts, for each file, the disks that it lacks and that its day had just before. No
+  reading goes uncounted. An `add` that succeeds gives one warning for each count above 0 that the
+  save hands back, and one that fails gives none.
 - A saved history reads back as it was. `add` won't save over a file that doesn't read as a history,
   and no other command writes any file.
 
@@ -110,7 +117,9 @@ readings after the date.
   was cut between rows. That a cut just after a line break in a quoted cell is refused is only
   tested.
 - They end at the call that saves the history. That it's saved whole or not at all, through crashes,
-  power cuts and runs at the same time, is only tested. So is that its checksum catches damage.
+  power cuts and runs at the same time, is only tested. So is that its checksum catches damage, and
+  that the counts that it hands back are those of the update that was saved. An `add` that's killed
+  or fails in the last instant of its save may have dropped readings without the warning.
 - They're about runs that don't panic or run out of memory.
 
 ### Checked on every call
@@ -120,8 +129,8 @@ code 101, and lists nothing.
 ### Only tested
 The command line, today's date, reading CSV, the output of `disks`, the table's layout, and that a
 probability prints as the very number that was compared with the threshold. So is the rest about
-warnings: their words and order, that none is a false alarm, and those about failures and waiting
-disks.
+warnings: their words and order, that `predict` gives no false alarm, and those about failures and
+waiting disks.
 
 All of the Python is only tested too, against a plain fit that's written in Stet. The model has only
 been tried on made-up disks, and its probabilities are only as good as the failures that it has seen.

@@ -3,7 +3,7 @@ import io
 import time { Date }
 import ./counters { CounterFile }
 import ./failures { DiskFailure }
-import ./history { History, has_added }
+import ./history { History, counts_dropped, has_added }
 import ./history_file
 
 pub data FileError { message: LogLine }
@@ -22,7 +22,7 @@ port Files {
   read_history(file: Path) reads file within forever -> ok(History) | failed(FileError)
 
   add_to_history(file: Path, added: [CounterFile]) reads file, writes file, keeps within forever
-    -> ok | failed(FileError)
+    -> ok(List<Size>) | failed(FileError)
 }
 
 default Files = LocalFiles {}
@@ -58,10 +58,10 @@ pub fn read_history(file: Path) -> History {
 }
 
 // Records all of the counter files or none. It creates the history if there isn't one, and takes
-// turns with other runs.
-pub fn add_to_history(file: Path, added: [CounterFile]) {
+// turns with other runs. Returns, for each file, how many disks lost their reading to it.
+pub fn add_to_history(file: Path, added: [CounterFile]) -> List<Size> {
   match Files.add_to_history(file, added) {
-    :ok => {}
+    :ok(dropped) => dropped
     :failed(e) => fail e
     :timed_out | :canceled | :malformed => fail NoAnswer {}
   }
@@ -113,33 +113,42 @@ LocalFiles is Files {
     claim never uses files except [io.update]
     claim io.update.calls.size == 1
     claim before io.update(updated) { updated == file }
-    claim (result is :ok) == io.update returned _
+    claim (result is :ok(_)) == io.update returned _
 
+    // The counts come from inside the update, since another run may change the history until then.
+    var dropped = List<Size>()
     io.update(file, contents => {
       claim if succeeds {
-        result == history_file.encode(with_added(file, contents, added))
+        update = with_added(file, contents, added)
+        result == history_file.encode(update.history) and dropped == update.dropped
       }
 
-      history_file.encode(with_added(file, contents, added))
+      update = with_added(file, contents, added)
+      dropped = update.dropped
+      history_file.encode(update.history)
     }) catch e {
       return :failed(FileError { message: "{e}" })
     }
 
-    :ok
+    :ok(dropped)
   }
 }
 
+data Update { history: History, dropped: List<Size> }
+
 // Returns what an update saves, given what the history file held.
-fn with_added(file: Path, contents: [u8]?, added: [CounterFile]) -> History {
+fn with_added(file: Path, contents: [u8]?, added: [CounterFile]) -> Update {
   claim if history_in(contents) is some(was) {
-    succeeds and has_added(was, added, result)
+    succeeds
+      and has_added(was, added, result.history)
+      and counts_dropped(was, added, result.dropped)
   } else {
     fails
   }
 
   var history = if contents is some(saved) { decode_history(file, saved) } else { History() }
-  history.record_all(added)
-  history
+  dropped = history.record_all(added)
+  Update { history, dropped }
 }
 
 // A missing file is an empty history, but a damaged one is none.

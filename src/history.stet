@@ -21,35 +21,84 @@ pub fn History.new() -> History {
 
 pub fn History.record(edit self, file: CounterFile) {
   // The day has exactly this file's readings, whatever it had before.
-  claim @days.get(file.day) == file.disks
+  claim @days.get(file.day) is some(disks) and identical(disks, file.disks)
 
   // No other day gains or loses anything.
   claim every other: Date {
-    other == file.day or @days.get(other) == (old @days).get(other)
+    other == file.day or identical(@days.get(other), (old @days).get(other))
   }
 
   @days[file.day] = file.disks
 }
 
-pub fn History.record_all(edit self, files: [CounterFile]) {
+// Returns, for each file, how many disks lost their reading to it.
+pub fn History.record_all(edit self, files: [CounterFile]) -> List<Size> {
   claim has_added(old self, files, self)
+  claim counts_dropped(old self, files, result)
 
+  // No reading is gone unless a file for its day is counted as dropping some.
+  claim every day: Date {
+    every name: DiskName {
+      if (old self).has_reading(day, name) and not @has_reading(day, name) {
+        any i, file in files { file.day == day and result[i] > 0 }
+      }
+    }
+  }
+
+  var dropped = List<Size>()
   for at, file in files {
     invariant has_added(old self, files[..at], self)
+    invariant counts_dropped(old self, files[..at], dropped)
+    invariant every day: Date {
+      every name: DiskName {
+        if (old self).has_reading(day, name) and not @has_reading(day, name) {
+          any i, done in files[..at] { done.day == day and dropped[i] > 0 }
+        }
+      }
+    }
 
+    dropped.push(@count_dropped_by(file))
     @record(file)
   }
+
+  dropped
+}
+
+fn History.count_dropped_by(self, file: CounterFile) -> Size {
+  had = @days.get(file.day) else return 0
+  had.keys().count(name => not file.disks.has(name))
+}
+
+spec fn History.has_reading(self, day: Date, name: DiskName) -> Bool {
+  @days.get(day) is some(disks) and disks.has(name)
 }
 
 // A day has exactly the readings of the last file for it. One with no file is as it was.
 pub spec fn has_added(was: History, files: [CounterFile], now: History) -> Bool {
   every day: Date {
     if files.last_where(file => file.day == day) is some(last) {
-      now.days.get(day) == last.disks
+      now.days.get(day) is some(disks) and identical(disks, last.disks)
     } else {
-      now.days.get(day) == was.days.get(day)
+      identical(now.days.get(day), was.days.get(day))
     }
   }
+}
+
+// Each file's count is of the disks that it lacks, and that its day had just before it.
+pub spec fn counts_dropped(was: History, files: [CounterFile], dropped: [Size]) -> Bool {
+  dropped.size == files.size and every i, file in files {
+    if files[..i].last_where(other => other.day == file.day) is some(earlier) {
+      dropped[i] == count_lacking(file, earlier.disks)
+    } else if was.days.get(file.day) is some(disks) {
+      dropped[i] == count_lacking(file, disks)
+    } else {
+      dropped[i] == 0
+    }
+  }
+}
+
+spec fn count_lacking(file: CounterFile, had: Map<DiskName, Counters>) -> Int {
+  had.keys().count(name => not file.disks.has(name))
 }
 
 pub fn History.newest_day(self) -> Date? {

@@ -2,7 +2,7 @@
 import codec
 import server/scenarios {
   CommandResult, check_all_or_nothing, check_concurrent, move_clock, read_file, read_file_bytes,
-  run_command, write_file,
+  run_command, set_disk_fault, write_file,
 }
 import sim
 import time { Date }
@@ -40,7 +40,8 @@ test "a second file for a day replaces the first" with scenarios {
     expect diskwear("add first.csv second.csv") == CommandResult {}
     expect saved_history().days[day(1)].keys() == ["a", "b"]
 
-    expect diskwear("add corrected.csv") == CommandResult {}
+    expect diskwear("add corrected.csv")
+      == CommandResult { stderr: drop_warning("corrected.csv", "2020-01-01", 1) }
     days = saved_history().days
     expect days.keys() == [day(1), day(2)]
     expect days[day(1)].keys() == ["a"]
@@ -50,7 +51,8 @@ test "a second file for a day replaces the first" with scenarios {
 
 test "of two files for one day in the same add, the later one wins" with scenarios {
   with_tool(() => {
-    expect diskwear("add first.csv second.csv corrected.csv") == CommandResult {}
+    expect diskwear("add first.csv second.csv corrected.csv")
+      == CommandResult { stderr: drop_warning("corrected.csv", "2020-01-01", 1) }
     expect saved_history().days[day(1)].keys() == ["a"]
 
     expect diskwear("add corrected.csv first.csv") == CommandResult {}
@@ -127,6 +129,18 @@ test "no add takes a reading away without a new one or a warning" (deliveries: L
 
       (command, warnings, is_bad) = ("add", "", false)
     }
+  })
+}
+
+test "an add that can't save warns of nothing, and the next try does" with scenarios {
+  with_tool(() => {
+    expect diskwear("add first.csv") == CommandResult {}
+    set_disk_fault(:full)
+    expect diskwear("add corrected.csv") == failure(`"history": the disk is full`)
+
+    set_disk_fault(:ok)
+    expect diskwear("add corrected.csv")
+      == CommandResult { stderr: drop_warning("corrected.csv", "2020-01-01", 1) }
   })
 }
 
@@ -616,7 +630,7 @@ test "late, repeated and reset readings match a simple model" (changes: List<Nig
   with_tool(() => {
     // The model learns from "dead" and "sound", which are in every file.
     write_file("failures.csv", "date,disk\n{day(13)},dead\n")
-    var command = "add"
+    var command = "add", warnings = ""
     for at, night in nights {
       var text = header + "{day(night.number)},dead,9,9,9,35\n{day(night.number)},sound,0,0,9,35\n"
       for (name, step) in [("a", night.a), ("b", night.b)] {
@@ -628,9 +642,16 @@ test "late, repeated and reset readings match a simple model" (changes: List<Nig
 
       write_file("{at}.csv", text)
       command.add(" {at}.csv")
+      earlier = nights[..at].last_where(other => other.number == night.number) else continue
+      dropped = [(earlier.a, night.a), (earlier.b, night.b)].count(
+        ((was, now)) => was is not :missing and now is :missing
+      )
+      if dropped > 0 {
+        warnings.add(drop_warning("{at}.csv", "{day(night.number)}", dropped))
+      }
     }
 
-    expect diskwear(command) == CommandResult {}
+    expect diskwear(command) == CommandResult { stderr: warnings }
     shown = cells(diskwear("disks"))
     predicted = cells(predict_at("0"))
     for (name, days) in [("a", days_kept(nights, n => n.a)), ("b", days_kept(nights, n => n.b))] {

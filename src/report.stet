@@ -1,7 +1,9 @@
 // Lays out what the commands print.
+import cli
 import system
 import time { Date }
 import unicode
+import ./counters { CounterFile }
 import ./failures { DiskFailure }
 import ./forecast { Prediction }
 import ./history { Disk, History }
@@ -52,6 +54,27 @@ pub fn predictions(listed: [Prediction]) -> Text {
   }
 
   unicode.format_table(rows, [:left, :right])
+}
+
+// `dropped` has, for each of the files, how many disks lost their reading to it.
+pub fn drop_warnings(paths: [cli.File], added: [CounterFile], dropped: [Size]) -> List<LogLine> {
+  require paths.size == added.size == dropped.size
+
+  claim result.size == dropped.count(count => count > 0)
+  claim every i, count in dropped {
+    if count > 0 { result.has(drop_warning(paths[i], added[i].day, count)) }
+  }
+
+  var lines = List<LogLine>()
+  for at, count in dropped {
+    if count > 0 { lines.push(drop_warning(paths[at], added[at].day, count)) }
+  }
+
+  lines
+}
+
+fn drop_warning(file: cli.File, day: Date, count: Size) -> LogLine {
+  "{system.unquoted_line(file.text())} replaces {day}, and drops the readings of disks: {count}"
 }
 
 // Says what the predictions leave out, so that silence isn't taken for good health.
