@@ -76,8 +76,8 @@ readings after the date.
 - `add` saves nothing until it has read every file, and then saves them all in one update. Each day
   is left with exactly the readings of the last file for it, and no other day changes.
 - The update counts, for each file, the disks that it lacks and that its day had just before. No
-  reading goes uncounted. An `add` that succeeds gives one warning for each count above 0 that the
-  save hands back, and one that fails gives none.
+  reading goes uncounted. An `add` that succeeds warns of each count above 0 that the save hands
+  back, and one that fails warns of none.
 - A saved history reads back as it was. `add` won't save over a file that doesn't read as a history,
   and no other command writes any file.
 
@@ -129,8 +129,8 @@ code 101, and lists nothing.
 ### Only tested
 The command line, today's date, reading CSV, the output of `disks`, the table's layout, and that a
 probability prints as the very number that was compared with the threshold. So is the rest about
-warnings: their words and order, that `predict` gives no false alarm, and those about failures and
-waiting disks.
+warnings: their wording and order, that none is repeated or a false alarm, and those about failures
+and waiting disks.
 
 All of the Python is only tested too, against a plain fit that's written in Stet. The model has only
 been tried on made-up disks, and its probabilities are only as good as the failures that it has seen.
