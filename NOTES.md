@@ -1,11 +1,7 @@
 # Notes
 
 ## Open questions about the spec
-1. **Should `add` warn of dropped readings before it saves?** It warns just after, since an `add`
-   that fails mustn't warn. So one that's killed in that instant, or whose disk fails at the last
-   sync, may have replaced the day with no warning, and a second try finds nothing to drop. Its exit
-   code isn't 0, but it's a gap in rule 9. Warning first would close that, at the cost of a false
-   warning whenever the save then fails.
+None.
 
 ## Rules that must always hold
 1. A disk gets no prediction until it has readings from seven separate days.
@@ -20,11 +16,16 @@
 7. `predict` warns whenever the collector, or a disk that isn't failed or retired, has fallen three
    days behind.
 8. A counter file that's cut in the middle of a row never changes the history.
-9. No `add` takes a disk's reading for a day away without a new one or a warning.
+9. No `add` that exits with 0 takes a disk's reading for a day away without a new one or a warning.
+10. In a replay, no night's list depends on a reading or a failure dated after that night.
+11. In a replay, a disk has one outcome at most, and is never caught by a listing of another disk
+    with its name.
+12. `replay` writes no file.
 
 ## Other rules
 - The seven days needn't be in a row. The model sees a disk's last seven readings.
 - A file that drops readings gets its warning even if a later argument brings those disks back.
+- `add` warns of dropped readings after it saves, so one that fails or is killed gives no warning.
 - Of two files for one day in the same `add`, the later argument wins.
 - Replacements are found in the order of the days, not of the files' arrival, so a corrected file
   undoes a replacement that a bad one suggested.
@@ -58,3 +59,17 @@
   counter files. One from a release without checksums is taken on trust, and gains one at the next
   `add`. Those releases then refuse it.
 - Nothing is ever dropped from the history, since replaced disks are what the model learns from.
+- `replay` trains once, on the readings and failures dated on or before `--from`, which needn't have
+  readings. It fails if it can't train, even when no disk is due a prediction.
+- Its nights are the history's days from then on. Each gets its list by all of `predict`'s rules, so
+  a disk that stops reporting goes on being listed until it fails or its replacement is read.
+- Its outcomes treat a disk and its replacement as two disks, give each its earliest failure as
+  training does, and ignore failures dated after the history's newest day.
+- A listing on the day of a failure, or more than the horizon before it, neither catches the disk
+  nor is a false alarm. A disk that fails before it has had its week is missed.
+- A listed disk that didn't fail is a false alarm if it was read at least the horizon after its
+  first listing. Its replacement's readings don't count.
+- `replay` reads a threshold as `predict` does, so 0.3, 0.30000 and 3e-1 are the same, and get one
+  row. With `--by-disk`, a second `--threshold` is refused even if it's the same as the first.
+- `replay` gives `predict`'s warnings about the list of failures, and none of the others. They're
+  judged on the whole history and the whole list, and come before an error about `--from` or training.
