@@ -32,6 +32,13 @@ pub fn parse(text: Str, today_in_utc: Date) -> List<DiskFailure> {
   failures
 }
 
+// Returns the list as it stood on `date`.
+pub fn known_on(failures: [DiskFailure], date: Date) -> List<DiskFailure> {
+  claim result == failures.filter(failure => time.days_between(date, failure.date) <= 0)
+
+  failures.filter(failure => failure.date <= date)
+}
+
 // A failure belongs to the disk that was last read before that day, since the day's own reading may
 // already be of its replacement. `lives` are all of the disks that have had this name.
 pub spec fn belongs_to(failure: DiskFailure, name: DiskName, lives: [Life], life: Life) -> Bool {

@@ -3,6 +3,7 @@ import time { Date }
 import ./counters { DiskName }
 import ./failures { DiskFailure }
 import ./history { Disk, History }
+import ./lives { Life }
 import ./model { Example, Logistic, Model }
 import ./training { Horizon }
 import ./week
@@ -116,18 +117,24 @@ pub fn predict(history: History, past: [DiskFailure], horizon: Horizon) -> List<
   for at, disk in ready {
     invariant are_scored(predictions, ready[..at], Logistic.score.calls)
 
-    probability = to_four_places(model.score(week.summarize(disk.life.readings)))
+    probability = probability_of(model, disk.life)
     predictions.push(Prediction { disk: disk.name, last_read: disk.life.latest().day, probability })
   }
 
   predictions
 }
 
-fn train(history: History, past: [DiskFailure], horizon: Horizon) -> Model {
+pub fn train(history: History, past: [DiskFailure], horizon: Horizon) -> Model {
   examples = training.examples(history, past, horizon)
   if not examples.any(example => example.failed_soon) { fail Untrainable.no_failures(horizon) }
   if examples.all(example => example.failed_soon) { fail Untrainable.no_survivors(horizon) }
   Model.train(examples)
+}
+
+pub fn probability_of(model: Model, life: Life) -> Probability {
+  proved require life.readings.size >= week.days
+
+  to_four_places(model.score(week.summarize(life.readings)))
 }
 
 // The number that's compared with the threshold has to be the one that's printed, or a disk could

@@ -108,6 +108,24 @@ pub fn History.newest_day(self) -> Date? {
   @days.keys().max()
 }
 
+// Returns the history as it stood on `date`.
+pub fn History.known_on(self, date: Date) -> History {
+  claim every day: Date {
+    if day <= date {
+      identical(result.days.get(day), @days.get(day))
+    } else {
+      not result.days.has(day)
+    }
+  }
+
+  var known = History()
+  for day, disks in @days {
+    if day <= date { known.days[day] = disks }
+  }
+
+  known
+}
+
 pub spec fn History.has_readings_of(self, name: DiskName) -> Bool {
   any _, disks in @days { disks.has(name) }
 }

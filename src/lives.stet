@@ -40,6 +40,12 @@ pub fn Life.latest(self) -> Reading {
   @readings[@readings.size - 1]
 }
 
+// Returns the life as far as it had gone on `date`, if it had begun.
+pub fn Life.known_on(self, date: Date) -> Life? {
+  count = @readings.partition_point(reading => reading.day <= date)
+  if count == 0 { none } else { Life { readings: @readings[..count] } }
+}
+
 // Each disk's last reading is before the first of every disk that came after it.
 pub spec fn are_in_order(lives: [Life]) -> Bool {
   every j in 0..lives.size {

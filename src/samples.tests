@@ -1,6 +1,7 @@
 // Values that several modules' tests share.
 import time { Date }
-import ./counters { Count, CounterFile, Counters }
+import ./counters { Count, CounterFile, Counters, DiskName }
+import ./failures { DiskFailure }
 import ./history { History }
 
 pub const header = "date,disk,reallocated_sectors,pending_sectors,power_on_hours,temperature\n"
@@ -31,5 +32,74 @@ pub fn history_of(files: [(Int, Counters)]) -> History {
     history.record(CounterFile { day: day(number), disks: Map.of_pairs([("a", reading)]) })
   }
 
+  history
+}
+
+// A generated shop. "dead" fails on day 10 and "sound" never does, so there's a model to train from
+// then on. On each later day, a turn says what happens to the disks "a" and "b".
+pub data Shop { turns: [Turn; 24], failures: List<Mishap> }
+pub data Turn { a: Change, b: Change }
+pub data Mishap { number: ShopDay, is_of_a: Bool }
+pub type ShopDay = Int where 1 <= it <= 36
+
+// Most days are quiet, so that a disk often has its week.
+pub type Change = Int where 0 <= it <= 14
+
+// The day only lacks a file if that's drawn for "a".
+type Event = quiet | worn | unread | replaced | no_file
+
+table event_of(change: Change) -> Event {
+  0..=7   => :quiet
+  8..=10  => :worn
+  11..=12 => :unread
+  13      => :replaced
+  else    => :no_file
+}
+
+// Returns its counter files, oldest first. The last is for day 34 at the latest.
+pub fn Shop.files(self) -> List<CounterFile> {
+  var files = List<CounterFile>()
+  var latest = Map<DiskName, Counters>.of_pairs([("b", counters_of(500)), ("a", counters_of(500))])
+  for number in 1..=34 {
+    turn = @turns.get(number - 11) else Turn { a: 0, b: 0 }
+    if event_of(turn.a) is :no_file { continue }
+
+    var disks = Map<DiskName, Counters>()
+    disks["sound"] = counters_of(24 * number)
+    if number < 10 {
+      disks["dead"] = counters_of(24 * number, 40 * number, pending: 8)
+    }
+
+    for (name, change) in [("b", turn.b), ("a", turn.a)] {
+      was = latest[name]
+      latest[name] = match event_of(change) {
+        :quiet => counters_of(was.power_on_hours + 24, was.reallocated_sectors)
+        :worn => counters_of(was.power_on_hours + 24, was.reallocated_sectors + 30, pending: 8)
+        :replaced => counters_of(40 - number)
+        :unread | :no_file => continue
+      }
+
+      disks[name] = latest[name]
+    }
+
+    files.push(CounterFile { day: day(number), disks })
+  }
+
+  files
+}
+
+pub fn Shop.past(self) -> List<DiskFailure> {
+  drawn = @failures.map(failure => DiskFailure {
+    date: day(failure.number),
+    disk: if failure.is_of_a { "a" } else { "b" },
+  })
+
+  drawn + [DiskFailure { date: day(10), disk: "dead" }]
+}
+
+// The files are added newest first, since nothing may depend on their order.
+pub fn history_from(files: [CounterFile]) -> History {
+  var history = History()
+  for file in reverse files { history.record(file) }
   history
 }
