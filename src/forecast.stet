@@ -139,7 +139,7 @@ pub fn probability_of(model: Model, life: Life) -> Probability {
 
 // The number that's compared with the threshold has to be the one that's printed, or a disk could
 // be shown at 0.5000 and still be left off the list for 0.5.
-fn to_four_places(score: Probability) -> Probability {
+pub fn to_four_places(score: Probability) -> Probability {
   claim is_rounded(result, score)
 
   (score * 10_000.0).round() / 10_000.0

@@ -1,9 +1,11 @@
 // The command line of diskwear.
 import cli
 import io
-import time
+import time { Date }
 import ./files
 import ./forecast { Probability }
+import ./nights
+import ./outcomes
 import ./report
 import ./training { Horizon }
 
@@ -21,6 +23,7 @@ type Command =
   | add(files: CounterPaths)  // add counter files to the history
   | disks                     // show how many days of readings each disk has
   | predict(Predict)          // list the disks that are likely to fail soon
+  | replay(Replay)            // show what each threshold would have caught on past nights
 
 data Predict {
   failures: cli.File,      // the list of past failures to learn from
@@ -28,12 +31,32 @@ data Predict {
   within: Horizon = 30,    // how many days ahead counts as soon
 }
 
+data Replay {
+  failures: cli.File,      // the list of past failures
+  from: Date,              // train on what was known on this date, and replay the nights from it on
+  thresholds: Thresholds,  // a threshold to try
+  within: Horizon = 30,    // how many days ahead counts as soon
+}
+
+type Thresholds = List<Threshold> where it.size > 0
+
+// One with more places would be shown in its row as a different number.
+type Threshold = Probability
+  where forecast.to_four_places(it) == it, "can't have more than four decimal places"
+
 type CounterPaths = List<cli.File> where it.size > 0
 
 Options is cli.Cli { history as "--history FILE", command as "COMMAND" }
 
 Predict is cli.Cli {
   failures as "--failures FILE", threshold as "--threshold P", within as "--within DAYS"
+}
+
+Replay is cli.Cli {
+  failures as "--failures FILE",
+  from as "--from DATE",
+  thresholds as "--threshold P",
+  within as "--within DAYS"
 }
 
 fn warn(warnings: [LogLine]) {
@@ -120,11 +143,21 @@ fn predict(history_path: Path, options: Predict) {
   io.write_stdout(report.predictions(forecast.listed(predictions, options.threshold)))
 }
 
+fn replay(history_path: Path, options: Replay) {
+  history = files.read_history(history_path)
+  past = files.read_failures(options.failures.path(), time.date(Clock.now()))
+  warn(report.failure_warnings(history, past))
+
+  tracks = nights.replay(history, past, options.from, options.within)
+  io.write_stdout(report.tallies(outcomes.tallies(tracks, options.thresholds, options.within)))
+}
+
 fn run(options: Options) {
   match options.command {
     :add(counter_paths) => add(options.history.path(), counter_paths)
     :disks => io.write_stdout(report.disks(files.read_history(options.history.path())))
     :predict(choices) => predict(options.history.path(), choices)
+    :replay(choices) => replay(options.history.path(), choices)
   }
 }
 

@@ -672,3 +672,154 @@ test "a prediction made while a file is added is from before it or after it" wit
     )
   })
 }
+
+const march_failures = "date,disk\n2025-03-14,old\n2025-03-25,worn\n2025-03-27,quick\n"
+  + "2025-03-22,sudden\n2025-03-22,swap\n"
+
+// Returns a disk's reallocated sectors, pending sectors and age in days, if it was read that day.
+fn march_reading(name: Str, date: Int) -> (Int, Int, Int)? {
+  match name {
+    "old" if date >= 14 => (0, 0, date - 13)
+    "worn" if date >= 25 => (0, 0, date - 24)
+    "swap" if 19 <= date <= 21 => (0, 0, date - 18)
+    "swap" | "sudden" if date >= 22 => none
+    "quick" if date >= 27 => none
+    else => {
+      (sectors, pending) = match name {
+        "old" if date >= 8 => (10 * (date - 7), 10)
+        "worn" if date >= 20 => (3 * (date - 19), 3)
+        "quick" if date >= 25 => (30 * (date - 24), 30)
+        "noisy" if date >= 18 => (6, if date == 18 { 2 } else { 0 })
+        "late" if date >= 29 => (20 * (date - 28), 20)
+        "swap" if date >= 17 => (20 * (date - 16), 20)
+        else => (0, 0)
+      }
+
+      (sectors, pending, date)
+    }
+  }
+}
+
+// Runs the scene on eight bays that were read through March 2025, and checks that it saves nothing.
+fn with_march(scene: fn()) {
+  with_tool(() => {
+    set_today(Date { year: 2026, month: 12, day: 31 })
+    var command = "add"
+    for date in 1..=31 {
+      var text = copy header
+      for name in ["calm", "old", "worn", "quick", "sudden", "noisy", "late", "swap"] {
+        (sectors, pending, age) = march_reading(name, date) else continue
+        hours = 24 * age + if age == date { 1000 } else { 0 }
+        text.add("2025-03-{date.zero_pad(2)},{name},{sectors},{pending},{hours},35\n")
+      }
+
+      write_file("{date}.csv", text)
+      command.add(" {date}.csv")
+    }
+
+    expect diskwear(command) == CommandResult {}
+    write_file("failures.csv", march_failures)
+    saved = read_file_bytes("history")
+    scene()
+    expect read_file_bytes("history") == saved
+  })
+}
+
+fn replay_from(date: Str, options: Str) -> CommandResult {
+  diskwear("replay --failures failures.csv --from {date} --within 5 {options}")
+}
+
+const tally_heading = "THRESHOLD  CAUGHT  MISSED  FALSE ALARMS  UNDECIDED  DAYS OF WARNING\n"
+
+test "replay has a row for each distinct threshold, and doesn't warn of old readings"
+    with scenarios {
+  with_march(() => {
+    thresholds = ["0.85", "0", "0.3", "1", "0.15", "0.30", "-0", "0.30000", "3e-1"]
+    expected = """
+      THRESHOLD  CAUGHT  MISSED  FALSE ALARMS  UNDECIDED  DAYS OF WARNING
+         0.0000       3       1             4          2                5
+         0.1500       2       2             1          2                2
+         0.3000       2       2             0          2                2
+         0.8500       1       3             0          2                2
+         1.0000       0       4             0          0                -
+
+      """
+    expect replay_from("2025-03-16", thresholds.map(p => "--threshold {p}").join(" "))
+      == CommandResult { stdout: expected }
+  })
+}
+
+test "replay ignores a failure after the newest day, and warns of the whole list" with scenarios {
+  with_march(() => {
+    write_file("failures.csv", "{march_failures}2025-04-02,late\n2025-03-20,ghost\n")
+    stdout = tally_heading + "   0.3000       2       2             0          2                2\n"
+    ghost = "diskwear: \"ghost\" has no readings before its failure on"
+    expect replay_from("2025-03-16", "--threshold 0.3")
+      == CommandResult { stdout, stderr: "{ghost} 2025-03-20\n" }
+
+    // On the first date, "calm" hadn't yet had its week of readings after this failure.
+    write_file("failures.csv", "{march_failures}2025-04-02,ghost\n2025-03-20,calm\n")
+    expect replay_from("2025-03-16", "--threshold 0.3").stderr
+      == "{ghost} 2025-04-02\n"
+        + "diskwear: \"calm\" is listed as failing on 2025-03-20, but the disk that was first read "
+        + "on 2025-03-01 has a week of readings after that: check the date\n"
+  })
+}
+
+test "replay says why it has no nights or no model" with scenarios {
+  with_march(() => {
+    expect replay_from("2025-04-01", "--threshold 0.3")
+      == failure("no readings on or after 2025-04-01")
+    expect replay_from("2025-03-31", "--threshold 0.3").exit_code == 0
+    for date in ["2025-03-13", "2025-03-02", "2024-01-01"] {
+      expect replay_from(date, "--threshold 0.3")
+        == failure("can't train: no listed failure came within 5 days of a week of readings")
+    }
+
+    expect diskwear("replay --failures failures.csv --from 2025-03-16 --threshold 0.3") == failure(
+      "can't train: no disk is known to have lasted 30 days after its first week of readings"
+    )
+  })
+}
+
+test "replay refuses bad files as predict does" with scenarios {
+  (file, contents) = each(
+    ("history", "damaged"),
+    ("failures.csv", "date,disk\n2020-02-30,a\n"),
+    ("failures.csv", "date,disk\n2999-01-01,a\n"),
+  )
+
+  with_tool(() => {
+    expect replay_from("2020-01-01", "--threshold 0")
+      == failure(`"history": no such file or folder`)
+    expect diskwear("add first.csv") == CommandResult {}
+    expect replay_from("2020-01-01", "--threshold 0") == predict_at("0")
+
+    write_file(file, contents)
+    result = replay_from("2020-01-01", "--threshold 0")
+    expect result == predict_at("0") and result.stderr.starts_with("diskwear: \"{file}\": ")
+  })
+}
+
+test "replay needs thresholds that are probabilities of at most four places" with scenarios {
+  options = each(
+    "",
+    "--threshold -0.1",
+    "--threshold 1.0001",
+    "--threshold nan",
+    "--threshold 0.00005",
+    "--threshold 0.5 --threshold 0.12345",
+  )
+
+  with_tool(() => {
+    result = replay_from("2020-01-01", options)
+    expect result.exit_code == 2 and result.stdout == "" and result.stderr.contains("--threshold")
+  })
+}
+
+test "every probability of four places is a threshold, and prints as itself" {
+  for step in 0..=10_000 {
+    text = "{step / 10_000}.{(step % 10_000).zero_pad(4)}"
+    expect Threshold.of(text.to_float() else panic("it's a number"))?.to_fixed(4) == text
+  }
+}

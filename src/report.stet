@@ -7,6 +7,7 @@ import ./counters { CounterFile }
 import ./failures { DiskFailure }
 import ./forecast { Prediction }
 import ./history { Disk, History }
+import ./outcomes { Tally }
 import ./week
 
 const days_until_overdue = 3
@@ -56,6 +57,25 @@ pub fn predictions(listed: [Prediction]) -> Text {
   unicode.format_table(rows, [:left, :right])
 }
 
+pub fn tallies(counted: [Tally]) -> Text {
+  var rows: List<List<Text>> = [
+    ["THRESHOLD", "CAUGHT", "MISSED", "FALSE ALARMS", "UNDECIDED", "DAYS OF WARNING"],
+  ]
+
+  for tally in counted {
+    rows.push([
+      tally.threshold.to_fixed(4),
+      "{tally.caught}",
+      "{tally.missed}",
+      "{tally.false_alarms}",
+      "{tally.undecided}",
+      if tally.days_of_warning is some(days) { "{days}" } else { "-" },
+    ])
+  }
+
+  unicode.format_table(rows, [:right, :right, :right, :right, :right, :right])
+}
+
 // `dropped` has, for each of the files, how many disks lost their reading to it.
 pub fn drop_warnings(paths: [cli.File], added: [CounterFile], dropped: [Size]) -> List<LogLine> {
   require paths.size == added.size == dropped.size
@@ -103,7 +123,7 @@ pub fn warnings(history: History, past: [DiskFailure], today_in_utc: Date) -> Li
     lines.append(overdue.map(disk => unread_warning(disk)))
   }
 
-  lines.append(past.filter_map(failure => doubt_about(failure, history)))
+  lines.append(failure_warnings(history, past))
 
   waiting = current.count(disk => forecast.standing(disk, past) is :waiting)
   if waiting > 0 {
@@ -124,6 +144,10 @@ fn collector_warning(newest: Date) -> LogLine { "no readings since {newest}: che
 
 fn unread_warning(disk: Disk) -> LogLine {
   "{system.unquoted_line(disk.name)} has not been read since {disk.life.latest().day}"
+}
+
+pub fn failure_warnings(history: History, past: [DiskFailure]) -> List<LogLine> {
+  past.filter_map(failure => doubt_about(failure, history))
 }
 
 fn doubt_about(failure: DiskFailure, history: History) -> LogLine? {
