@@ -36,7 +36,8 @@ data Replay {
   from: Date,              // train on what was known on this date, and replay the nights from it on
   thresholds: Thresholds,  // a threshold to try
   within: Horizon = 30,    // how many days ahead counts as soon
-}
+  by_disk: Bool,           // show each disk's outcome in place of the totals
+} where not by_disk or thresholds.size == 1, "--by-disk takes only one --threshold"
 
 type Thresholds = List<Threshold> where it.size > 0
 
@@ -149,7 +150,11 @@ fn replay(history_path: Path, options: Replay) {
   warn(report.failure_warnings(history, past))
 
   tracks = nights.replay(history, past, options.from, options.within)
-  io.write_stdout(report.tallies(outcomes.tallies(tracks, options.thresholds, options.within)))
+  if options.by_disk {
+    io.write_stdout(report.by_disk(tracks, options.thresholds[0], options.within))
+  } else {
+    io.write_stdout(report.tallies(outcomes.tallies(tracks, options.thresholds, options.within)))
+  }
 }
 
 fn run(options: Options) {

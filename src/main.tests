@@ -749,6 +749,44 @@ test "replay has a row for each distinct threshold, and doesn't warn of old read
   })
 }
 
+test "replay by disk tells a disk from its replacement" with scenarios {
+  with_march(() => {
+    expected = """
+      DISK    FIRST READ  OUTCOME      LISTED      FAILED
+      late    2025-03-01  undecided    2025-03-29  -
+      noisy   2025-03-01  false alarm  2025-03-18  -
+      quick   2025-03-01  caught       2025-03-25  2025-03-27
+      sudden  2025-03-01  missed       -           2025-03-22
+      swap    2025-03-01  undecided    2025-03-17  -
+      swap    2025-03-19  missed       -           2025-03-22
+      worn    2025-03-01  caught       2025-03-21  2025-03-25
+
+      """
+    expect replay_from("2025-03-16", "--threshold 0.15 --by-disk")
+      == CommandResult { stdout: expected }
+  })
+}
+
+test "replay by disk leaves out what had failed, and has a heading even with no rows"
+    with scenarios {
+  with_march(() => {
+    expected = """
+      DISK   FIRST READ  OUTCOME      LISTED      FAILED
+      calm   2025-03-01  false alarm  2025-03-25  -
+      late   2025-03-01  false alarm  2025-03-25  -
+      noisy  2025-03-01  false alarm  2025-03-25  -
+      old    2025-03-14  false alarm  2025-03-25  -
+      quick  2025-03-01  caught       2025-03-25  2025-03-27
+      worn   2025-03-25  undecided    2025-03-31  -
+
+      """
+    expect replay_from("2025-03-25", "--threshold 0 --by-disk")
+      == CommandResult { stdout: expected }
+    expect replay_from("2025-03-27", "--threshold 1 --by-disk")
+      == CommandResult { stdout: "DISK  FIRST READ  OUTCOME  LISTED  FAILED\n" }
+  })
+}
+
 test "replay ignores a failure after the newest day, and warns of the whole list" with scenarios {
   with_march(() => {
     write_file("failures.csv", "{march_failures}2025-04-02,late\n2025-03-20,ghost\n")
@@ -801,7 +839,8 @@ test "replay refuses bad files as predict does" with scenarios {
   })
 }
 
-test "replay needs thresholds that are probabilities of at most four places" with scenarios {
+test "a threshold to replay is a probability of four places, and --by-disk takes one"
+    with scenarios {
   options = each(
     "",
     "--threshold -0.1",
@@ -809,6 +848,9 @@ test "replay needs thresholds that are probabilities of at most four places" wit
     "--threshold nan",
     "--threshold 0.00005",
     "--threshold 0.5 --threshold 0.12345",
+    "--by-disk",
+    "--by-disk --threshold 0.3 --threshold 0.85",
+    "--by-disk --threshold 0.3 --threshold 0.3",
   )
 
   with_tool(() => {

@@ -5,9 +5,11 @@ import time { Date }
 import unicode
 import ./counters { CounterFile }
 import ./failures { DiskFailure }
-import ./forecast { Prediction }
+import ./forecast { Prediction, Probability }
 import ./history { Disk, History }
-import ./outcomes { Tally }
+import ./nights { Track }
+import ./outcomes { Outcome, Tally }
+import ./training { Horizon }
 import ./week
 
 const days_until_overdue = 3
@@ -74,6 +76,27 @@ pub fn tallies(counted: [Tally]) -> Text {
   }
 
   unicode.format_table(rows, [:right, :right, :right, :right, :right, :right])
+}
+
+pub fn by_disk(tracks: [Track], threshold: Probability, horizon: Horizon) -> Text {
+  var rows: List<List<Text>> = [["DISK", "FIRST READ", "OUTCOME", "LISTED", "FAILED"]]
+  rows.append(
+    tracks.filter_map(track => disk_row(track, try outcomes.outcome_of(track, threshold, horizon)))
+  )
+
+  unicode.format_table(rows, [])
+}
+
+fn disk_row(track: Track, outcome: Outcome) -> List<Text> {
+  (name, listed): (Text, Text) = match outcome {
+    :caught(night, _) => ("caught", "{night}")
+    :missed => ("missed", "-")
+    :false_alarm(night) => ("false alarm", "{night}")
+    :undecided(night) => ("undecided", "{night}")
+  }
+
+  failed: Text = if track.failed_on is some(day) { "{day}" } else { "-" }
+  [track.disk, "{track.first_read}", name, listed, failed]
 }
 
 // `dropped` has, for each of the files, how many disks lost their reading to it.
