@@ -8,7 +8,7 @@ import sim
 import time { Date }
 import ./history { History }
 import ./history_file
-import ./samples { day, header }
+import ./samples { Shop, day, header, history_from }
 
 fn with_tool(scene: fn()) {
   scenarios.run(main, autostart: false, () => {
@@ -864,4 +864,115 @@ test "every probability of four places is a threshold, and prints as itself" {
     text = "{step / 10_000}.{(step % 10_000).zero_pad(4)}"
     expect Threshold.of(text.to_float() else panic("it's a number"))?.to_fixed(4) == text
   }
+}
+
+// What a plain replay knows of one disk. It lives through the history a day at a time.
+data Watched { last_read: Date, listed: List<Date> = [], failed: List<Date> = [] }
+
+// Each disk is known by its name and its first reading.
+fn watch(shop: Shop, from: Date, threshold: F64) -> Map<(Text, Date), Watched> {
+  files = shop.files()
+  model = forecast.train(
+    history_from(files.filter(file => file.day <= from)),
+    shop.past().filter(row => row.date <= from),
+    4,
+  )
+
+  var watched = Map<(Text, Date), Watched>()
+  for today in day(1).through(files[files.size - 1].day) {
+    past = shop.past().filter(row => row.date <= today)
+    for disk in history_from(files.filter(file => file.day < today)).disks() {
+      if past.any(row => row.disk == disk.name and row.date == today) {
+        watched[(disk.name, disk.life.first().day)].failed.push(today)
+      }
+    }
+
+    if not files.any(file => file.day == today) { continue }
+    for disk in history_from(files.filter(file => file.day <= today)).disks() {
+      edit seen =
+        watched.get_or_insert((disk.name, disk.life.first().day), Watched { last_read: today })
+      seen.last_read = disk.life.latest().day
+      if today >= from and forecast.standing(disk, past) is :ready {
+        if forecast.probability_of(model, disk.life) >= threshold { seen.listed.push(today) }
+      }
+    }
+  }
+
+  watched
+}
+
+// Returns the rest of a disk's row, by the ticket's words, with a horizon of four days.
+fn plain_outcome(disk: Watched, from: Date) -> Text? {
+  if disk.failed.first() is some(failed) {
+    if failed <= from { return none }
+    for days in [4, 3, 2, 1] {
+      night = try failed.plus_days(-days)
+      if disk.listed.has(night) { return "caught {night} {failed}" }
+    }
+
+    return "missed - {failed}"
+  }
+
+  night = try disk.listed.first()
+  if disk.last_read >= try night.plus_days(4) {
+    "false alarm {night} -"
+  } else {
+    "undecided {night} -"
+  }
+}
+
+fn rows_of(result: CommandResult) -> List<Text> {
+  expect result.exit_code == 0
+  result.stdout.lines()[1..].map(line => line.words().list().join(" "))
+}
+
+type FirstNight = Int where 11 <= it <= 20
+type Tenths = Int where 0 <= it <= 10
+
+test "replay matches a plain one that lives through each day" (
+  shop: Shop,
+  first: FirstNight,
+  tenths: Tenths,
+) with scenarios {
+  from = day(first)
+  threshold = F64(tenths) / 10.0
+  command = "replay --failures failures.csv --from {from} --within 4 --threshold {threshold}"
+  with_tool(() => {
+    set_today(day(40))
+    write_file("history", history_file.encode(history_from(shop.files())))
+    past = shop.past().map(row => "{row.date},{row.disk}\n")
+    write_file("failures.csv", "date,disk\n" + past.join(""))
+    result = diskwear(command)
+    if shop.files().all(file => file.day < from) {
+      expect result.exit_code == 1 and result.stderr.ends_with(": no readings on or after {from}\n")
+      return
+    }
+
+    watched = watch(shop, from, threshold) catch forecast.Untrainable(reason) {
+      expect result.exit_code == 1 and result.stderr.ends_with(": {reason}\n")
+      return
+    }
+
+    rows = watched.keys()
+      .sorted()
+      .filter_map(key => Text("{key.0} {key.1} {try plain_outcome(watched[key], from)}"))
+    expect rows_of(diskwear("{command} --by-disk")) == rows
+
+    counts = [" caught ", " missed ", " false alarm ", " undecided "].map(
+      outcome => "{rows.count(row => row.contains(outcome))}"
+    )
+    expect rows_of(result).map(row => Text(row.cut_last(' ').0))
+      == ["{threshold.to_fixed(4)} {counts.join(" ")}"]
+  })
+}
+
+test "a replay made while a file is added is from before it or after it" with scenarios {
+  with_tool(() => {
+    add_shop(14)
+    write_file("night.csv", "{header}{day(14)},sound,0,0,336,35\n")
+    check_concurrent(
+      "--history history add night.csv",
+      "--history history replay --failures failures.csv --from {day(10)} --within 3 --threshold 0",
+    )
+  })
 }
