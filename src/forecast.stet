@@ -65,11 +65,11 @@ spec fn are_scored(
   }
 }
 
-spec fn is_rounded(probability: F64, score: F64) -> Bool {
+pub spec fn is_rounded(probability: F64, score: F64) -> Bool {
   (probability - score).abs() <= 0.000050001
 }
 
-spec fn has_both_outcomes(examples: [Example]) -> Bool {
+pub spec fn has_both_outcomes(examples: [Example]) -> Bool {
   examples.any(example => example.failed_soon) and examples.any(example => not example.failed_soon)
 }
 

@@ -108,6 +108,15 @@ pub fn History.newest_day(self) -> Date? {
   @days.keys().max()
 }
 
+pub fn History.days_from(self, first: Date) -> List<Date> {
+  claim every day: Date { result.has(day) == (@days.has(day) and day >= first) }
+  claim every j in 0..result.size {
+    every i in 0..j { result[i] < result[j] }
+  }
+
+  @days.keys().filter(day => day >= first).sorted()
+}
+
 // Returns the history as it stood on `date`.
 pub fn History.known_on(self, date: Date) -> History {
   claim every day: Date {

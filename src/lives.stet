@@ -42,6 +42,12 @@ pub fn Life.latest(self) -> Reading {
 
 // Returns the life as far as it had gone on `date`, if it had begun.
 pub fn Life.known_on(self, date: Date) -> Life? {
+  claim (result is none) == (date < @first().day)
+  claim if result is some(known) {
+    known.readings.is_prefix_of(@readings)
+      and every i, reading in @readings { (i < known.readings.size) == (reading.day <= date) }
+  }
+
   count = @readings.partition_point(reading => reading.day <= date)
   if count == 0 { none } else { Life { readings: @readings[..count] } }
 }

@@ -145,6 +145,39 @@ fn predict(history_path: Path, options: Predict) {
 }
 
 fn replay(history_path: Path, options: Replay) {
+  // It replays once, from the files, the date and the horizon that it was given.
+  claim nights.replay.calls.size <= 1
+  claim before nights.replay(history, past, from, horizon) {
+    from == options.from
+      and horizon == options.within
+      and any files.Files.read_history(path) returned :ok(saved) {
+        path == history_path and identical(saved, history)
+      }
+      and any files.Files.read_failures(path, _) returned :ok(rows) {
+        path == options.failures.path() and rows == past
+      }
+  }
+
+  // All that it prints is the one table, for the operator's thresholds.
+  claim if succeeds {
+    any nights.replay returned tracks {
+      if options.by_disk {
+        io.printed() == report.by_disk(tracks, options.thresholds[0], options.within).bytes
+      } else {
+        io.printed()
+          == report.tallies(outcomes.tallies(tracks, options.thresholds, options.within)).bytes
+      }
+    }
+  }
+
+  // It has no reason of its own to fail.
+  claim if fails {
+    files.read_history failed _
+      or files.read_failures failed _
+      or nights.replay failed _
+      or io.write_stdout failed _
+  }
+
   history = files.read_history(history_path)
   past = files.read_failures(options.failures.path(), time.date(Clock.now()))
   warn(report.failure_warnings(history, past))

@@ -1,4 +1,5 @@
 import ./counters { CounterFile, Counters }
+import ./forecast { Probability }
 import ./samples { Shop, counters_of, day, history_from }
 
 // "dead" fails on day 10, and "sound" runs to day 30. The disk "a" is read when `reading` says so.

@@ -1,4 +1,4 @@
-import ./nights { Score }
+import ./tracks { Score }
 import ./samples { day }
 
 // The disk is at 0.5 on the `listed` nights, and just under that on the others.

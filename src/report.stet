@@ -7,8 +7,8 @@ import ./counters { CounterFile }
 import ./failures { DiskFailure }
 import ./forecast { Prediction, Probability }
 import ./history { Disk, History }
-import ./nights { Track }
 import ./outcomes { Outcome, Tally }
+import ./tracks { Track }
 import ./training { Horizon }
 import ./week
 

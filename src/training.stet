@@ -55,7 +55,7 @@ fn examples_of_name(
   found
 }
 
-spec fn is_earliest(day: Date?, days: [Date]) -> Bool {
+pub spec fn is_earliest(day: Date?, days: [Date]) -> Bool {
   if day is some(first) {
     days.has(first) and days.all(other => first <= other)
   } else {
