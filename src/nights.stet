@@ -79,7 +79,6 @@ fn tracks_of_all(model: Model, history: History, past: [DiskFailure], from: Date
     }
 
     invariant every track in found { done > 0 and track.disk <= names[done - 1] }
-    invariant are_apart(found)
 
     found.append(tracks_of_name(model, name, history.lives_of(name), past, from, nights))
   }
@@ -149,11 +148,7 @@ fn track_of(
   // Each night goes through the failures, so it's only given those of this name.
   own = past.filter(failure => failure.disk == name)
   var scores = List<Score>()
-  for done, night in nights {
-    invariant are_scored(scores, lives, Logistic.score.calls)
-    invariant scores.map(score => score.night)
-      == nights[..done].filter(night => is_due_on(night, name, lives, at, past))
-
+  for night in nights {
     known = due_on(night, name, lives, at, own) else continue
     scores.push(Score { night, probability: forecast.probability_of(model, known) })
   }

@@ -125,6 +125,8 @@ pub proof fn known_so_far(lives: [Life], at: Size, night: Date, count: Size) {
   earlier = lives[..at].flat_map(life => life.readings)
   later = lives[at + 1..].flat_map(life => life.readings)
   own = lives[at].readings
+
+  // The night divides these four pieces in the middle.
   prove lives.flat_map(life => life.readings) == earlier + own[..count] + own[count..] + later
   filter_all(earlier + own[..count], reading => reading.day <= night)
   filter_none(own[count..] + later, reading => reading.day <= night)
