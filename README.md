@@ -25,12 +25,55 @@ It prints:
 In a real shop, add the collector's old files once, so that the model has failures to learn from.
 Then run `add` and `predict` each night.
 
+## Choosing a threshold
+`replay` shows what each threshold would have done. Pick a date that has some failures before it, to
+learn from, and some after it, to try the model on:
+
+    out/diskwear --history data/history replay --failures data/failures.csv --from 2025-07-01 \
+      --threshold 0.005 --threshold 0.1 --threshold 0.8 --threshold 0.98
+
+It prints:
+
+    THRESHOLD  CAUGHT  MISSED  FALSE ALARMS  UNDECIDED  DAYS OF WARNING
+       0.0050      17       0            85          5               30
+       0.1000      17       0             1          4               30
+       0.8000      17       0             0          5               30
+       0.9800      11       6             0          0               12
+
+Choose one that misses few disks and gives you time to act, with no more false alarms than you can
+afford. Here that's 0.8, since 0.005 would have pulled 85 good disks, and 0.98 missed six failures.
+To see which disks are behind a row, give that one threshold and `--by-disk`. For 0.1, it begins:
+
+    DISK         FIRST READ  OUTCOME      LISTED      FAILED
+    host10/bay4  2025-01-01  false alarm  2025-11-30  -
+    host11/bay4  2025-01-01  caught       2025-11-09  2025-12-09
+
+The model is trained once, on the readings and failures dated on or before `--from`. Each of the
+history's days from then on gets its list by `predict`'s rules, from what was known that night.
+
+| Outcome | The disk |
+|-|-|
+| caught | failed, and was listed from one day to the horizon (`--within`) before that. Its warning runs from the first such night, which is LISTED. |
+| missed | failed, and wasn't caught, even if it never had its week of readings. |
+| false alarm | didn't fail, and was read again at least the horizon after its first listing, which is LISTED. |
+| undecided | didn't fail, and was listed, but wasn't read that long after. |
+
+A disk and its replacement count as two. A disk is left out if it failed on or before `--from`, or if
+it neither failed nor was listed. Failures after the history's newest day are ignored. DAYS OF
+WARNING is the median for the caught disks, or the lower of the two middle values.
+
+- **A disk that you pulled on a warning may be undecided,** since it didn't stay long enough to fail
+  or to prove sound. So may one that was first listed near the end of the history.
+- **The nightly `predict` learns from more than the replay does.** It trains again each night, on all
+  that's known by then, so its probabilities will differ from the replay's.
+
 ## Commands
 | Command | What it does |
 |-|-|
 | `add FILE...` | Adds counter files, in any order of days. A file for a day that's already there replaces that whole day. If any file is bad, none is added. |
 | `disks` | Shows how many days of readings each disk has since it was last replaced. |
 | `predict --failures FILE --threshold P` | Trains the model, and lists the disks whose probability of failing within 30 days is P or more, likeliest first. `--within DAYS` changes the 30, and `--threshold 0` shows every probability. |
+| `replay --failures FILE --from DATE --threshold P...` | Replays the nights from DATE on, as above. Repeat `--threshold` for each one to try, from 0 to 1 with at most four decimal places. It takes `--within DAYS` too, and `--by-disk` with one threshold. It fails if DATE is after the newest day, or if it can't train on what was known then. |
 
 Each needs `--history FILE`. The exit code is 0 whether or not disks are listed, 1 for a failure and
 2 for a wrong command line. Warnings and errors go to standard error.
@@ -110,6 +153,21 @@ readings after the date.
 - Once `predict` has read its files, and before it trains, it warns if the newest day is three or
   more days old, and of each disk that's 3 to 30 days behind that day and not listed as failed.
 
+**Replays**
+- The model is trained once, as for `predict`, on the readings and failures dated on or before
+  `--from`. `replay` fails if there's no night from then on, or no failure or no survivor to learn
+  from, and otherwise only if it can't read a file or print, or if Python fails.
+- On each night, a disk gets a probability exactly if it was the latest of its name to be read, had
+  its week, and wasn't listed as failing from the day of its last reading to that night. That
+  probability is Python's answer, give or take rounding, for its last seven readings up to that
+  night. Nothing that's dated later comes into either.
+- Each disk is judged once, unless it had failed by `--from`, and by its own earliest failure up to
+  the newest day. None is judged by a night on which another disk had its name.
+- Its outcome, the night that it's listed from and its days of warning are as the table above says.
+  A lower threshold never loses a catch or shortens that disk's warning.
+- Each distinct threshold gets one set of totals, lowest first, which count those outcomes and give
+  their median warning. Putting the totals, or the disks of `--by-disk`, into rows is only tested.
+
 ### Where the proofs stop
 - They only know of a replacement by its counters. A used disk whose reallocated sectors and hours
   are both at least those of the old one is taken for the same disk.
@@ -130,7 +188,7 @@ code 101, and lists nothing.
 The command line, today's date, reading CSV, the output of `disks`, the table's layout, and that a
 probability prints as the very number that was compared with the threshold. So is the rest about
 warnings: their wording and order, that none is repeated or a false alarm, and those about failures
-and waiting disks.
+and waiting disks, and which of them `replay` gives.
 
 All of the Python is only tested too, against a plain fit that's written in Stet. The model has only
 been tried on made-up disks, and its probabilities are only as good as the failures that it has seen.
@@ -138,3 +196,7 @@ been tried on made-up disks, and its probabilities are only as good as the failu
 ## Speed
 A year of 200 disks takes about 3 seconds to predict from. Five years of 1,000 disks takes about 70
 seconds and 1.2 GB, nearly all of that time in training.
+
+Replaying the last six months of those 200 disks takes about a second, and trying all 10,001
+thresholds adds less than another. For the 1,000 disks, the last six months take under two minutes,
+most of it in training, and the last four and a half years about 40 seconds.
