@@ -62,7 +62,7 @@ None.
 - `replay` trains once, on the readings and failures dated on or before `--from`, which needn't have
   readings. It fails if it can't train, even when no disk is due a prediction.
 - Its nights are the history's days from then on. Each gets its list by all of `predict`'s rules, so
-  a disk that stops reporting goes on being listed until it fails or its replacement is read.
+  a disk that stops reporting keeps its probability until it fails or its replacement is read.
 - Its outcomes treat a disk and its replacement as two disks, give each its earliest failure as
   training does, and ignore failures dated after the history's newest day.
 - A listing on the day of a failure, or more than the horizon before it, neither catches the disk
@@ -72,4 +72,5 @@ None.
 - `replay` reads a threshold as `predict` does, so 0.3, 0.30000 and 3e-1 are the same, and get one
   row. With `--by-disk`, a second `--threshold` is refused even if it's the same as the first.
 - `replay` gives `predict`'s warnings about the list of failures, and none of the others. They're
-  judged on the whole history and the whole list, and come before an error about `--from` or training.
+  judged on the whole history and the whole list, and come before an error about `--from` or
+  training.

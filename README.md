@@ -58,14 +58,14 @@ history's days from then on gets its list by `predict`'s rules, from what was kn
 | false alarm | didn't fail, and was read again at least the horizon after its first listing, which is LISTED. |
 | undecided | didn't fail, and was listed, but wasn't read that long after. |
 
-A disk and its replacement count as two. A disk is left out if it failed on or before `--from`, or if
-it neither failed nor was listed. Failures after the history's newest day are ignored. DAYS OF
+A disk and its replacement count as two. A disk is left out if it failed on or before `--from`, or
+if it neither failed nor was listed. Failures after the history's newest day are ignored. DAYS OF
 WARNING is the median for the caught disks, or the lower of the two middle values.
 
 - **A disk that you pulled on a warning may be undecided,** since it didn't stay long enough to fail
   or to prove sound. So may one that was first listed near the end of the history.
-- **The nightly `predict` learns from more than the replay does.** It trains again each night, on all
-  that's known by then, so its probabilities will differ from the replay's.
+- **The nightly `predict` learns from more than the replay does.** It trains again each night, on
+  all that's known by then, so its probabilities will differ from the replay's.
 
 ## Commands
 | Command | What it does |
