@@ -1,7 +1,11 @@
 # Notes
 
 ## Open questions about the spec
-None.
+1. Should a blank be carried across a replacement? The ticket on blank cells says that it stands for
+   the disk's latest earlier value, "however long ago". For a new disk in an old one's bay, that
+   could be the old disk's last value, which rule 3 forbids: a new disk that never reports pending
+   sectors would keep the dead one's for good. So nothing is carried across, and its blanks stand
+   for 0 and 35 until it has values of its own.
 
 ## Rules that must always hold
 1. A disk gets no prediction until it has readings from seven separate days.
@@ -21,19 +25,31 @@ None.
 11. In a replay, a disk has one outcome at most, and is never caught by a listing of another disk
     with its name.
 12. `replay` writes no file.
+13. A blank gives the same probabilities as the value that it stands for would, written in its place.
+14. Files for different days give the same answers in whatever order they're added.
+15. A history that an earlier release saved still opens, and gives the same answers.
 
 ## Other rules
 - The seven days needn't be in a row. The model sees a disk's last seven readings.
 - A file that drops readings gets its warning even if a later argument brings those disks back.
-- `add` warns of dropped readings after it saves, so one that fails or is killed gives no warning.
+- `add` warns of dropped readings and blank cells after it saves, so one that fails or is killed
+  gives no warning.
+- A blank `pending_sectors` or `temperature` stands for the disk's latest value in that column on an
+  earlier day since it was replaced, or else for 0 or 35. It's never taken from a file that has
+  since been replaced, even one for the blank's own day.
+- Each argument that has blanks gets its warning, even if a later one replaces its day or names the
+  same file. The count is of cells, so a row may have two.
+- Only spaces make a cell blank, in quotes or not. One with a tab and no number is refused.
 - Of two files for one day in the same `add`, the later argument wins.
 - Replacements are found in the order of the days, not of the files' arrival, so a corrected file
   undoes a replacement that a bad one suggested.
 - A used spare whose reallocated sectors and hours are both at least the old disk's is taken for
-  that disk, so rule 3 can't protect its first six days. The model learns nothing from that spare,
-  even if it fails, and from its seventh reading `predict` warns of it on every run.
-- A counter file is bad if it has no rows, two dates, the same disk twice, or a blank or invalid cell.
-  One with no final line break, even an empty one, is refused for that, whatever else is wrong.
+  that disk, so rule 3 can't protect its first six days, or its blanks until it has values of its
+  own. The model learns nothing from that spare, even if it fails, and from its seventh reading
+  `predict` warns of it on every run.
+- A counter file is bad if it has no rows, two dates, the same disk twice, an invalid cell, or a
+  blank date, disk, `reallocated_sectors` or `power_on_hours`. One with no final line break, even an
+  empty one, is refused for that, whatever else is wrong.
 - A date in either kind of file may be at most one day after today in UTC.
 - Past failures come only from the operator's list. There's no built-in model, so without a failure
   and a survivor to learn from, `predict` fails and says so, even for a disk that has its week.
@@ -58,6 +74,7 @@ None.
 - A damaged history is refused by every command, and has to be restored or added again from the
   counter files. One from a release without checksums is taken on trust, and gains one at the next
   `add`. Those releases then refuse it.
+- A release from before blanks were accepted refuses a history that has one, as damaged.
 - Nothing is ever dropped from the history, since replaced disks are what the model learns from.
 - `replay` trains once, on the readings and failures dated on or before `--from`, which needn't have
   readings. It fails if it can't train, even when no disk is due a prediction.
