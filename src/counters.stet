@@ -7,11 +7,12 @@ pub type DiskName = Text where not it.is_empty(), "can't be blank"
 
 pub type Count = Int where it >= 0
 
+// A blank cell is none. It's saved that way, since a later file may change what it stands for.
 pub data Counters {
   reallocated_sectors: Count,
-  pending_sectors: Count,
+  pending_sectors: Count?,
   power_on_hours: Count,
-  temperature: Int,
+  temperature: Int?,
 }
 
 pub data CounterFile { day: Date, disks: Map<DiskName, Counters> }

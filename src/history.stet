@@ -1,6 +1,7 @@
 // Every reading that has been added, by day and then by disk.
 import bytes { Bytes }
 import time { Date }
+import ./blanks { Entry }
 import ./counters { CounterFile, Counters, DiskName }
 import ./lives { Life, Reading }
 
@@ -157,13 +158,15 @@ pub fn History.disk_names(self) -> List<DiskName> {
   names.keys().sorted()
 }
 
-pub fn History.readings_of(self, name: DiskName) -> List<Reading> {
-  claim lives.is_one_a_day(result)
+fn History.entries_of(self, name: DiskName) -> List<Entry> {
+  claim every j in 0..result.size {
+    every i in 0..j { result[i].day < result[j].day }
+  }
 
-  // These are the readings that were recorded under this name, and all of them.
-  claim every reading in result { @days.get(reading.day)?.get(name) == reading.counters }
+  // These are the rows that were recorded under this name, and all of them.
+  claim every entry in result { @days.get(entry.day)?.get(name) == entry.counters }
   claim every day, disks in @days {
-    if disks.has(name) { result.any(reading => reading.day == day) }
+    if disks.has(name) { result.any(entry => entry.day == day) }
   }
 
   days = @days.keys().sorted()
@@ -171,7 +174,14 @@ pub fn History.readings_of(self, name: DiskName) -> List<Reading> {
     every i in 0..j { days[i] < days[j] }
   }
 
-  days.filter_map(day => Reading { day, counters: try @days[day].get(name) })
+  days.filter_map(day => Entry { day, counters: try @days[day].get(name) })
+}
+
+pub fn History.readings_of(self, name: DiskName) -> List<Reading> {
+  claim lives.is_one_a_day(result)
+  claim result == blanks.fill(@entries_of(name))
+
+  blanks.fill(@entries_of(name))
 }
 
 // Returns the disks that have had this name, oldest first.

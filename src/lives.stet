@@ -1,8 +1,16 @@
 // One name may stand for several physical disks, as each is replaced. A Life is one of them.
 import time { Date }
-import ./counters { Counters }
+import ./counters { Count }
 
-pub data Reading { day: Date, counters: Counters }
+pub data Reading { day: Date, counters: FilledCounters }
+
+// Each blank has been replaced by the value that it stands for.
+pub data FilledCounters {
+  reallocated_sectors: Count,
+  pending_sectors: Count,
+  power_on_hours: Count,
+  temperature: Int,
+}
 
 pub type Life { pub readonly readings: List<Reading> }
   claim @readings.size > 0
@@ -23,7 +31,7 @@ pub spec fn has_fallen(earlier: Reading, later: Reading) -> Bool {
 }
 
 // Temperature and pending sectors don't count, since they rise and fall on one disk.
-fn is_replaced(earlier: Counters, later: Counters) -> Bool {
+pub fn is_replaced(earlier: FilledCounters, later: FilledCounters) -> Bool {
   later.reallocated_sectors < earlier.reallocated_sectors
     or later.power_on_hours < earlier.power_on_hours
 }

@@ -6,9 +6,10 @@ import server/scenarios {
 }
 import sim
 import time { Date }
+import ./counters { Counters, DiskName }
 import ./history { History }
 import ./history_file
-import ./samples { Shop, day, header, history_from }
+import ./samples { Shop, counters_of, day, header, history_from }
 
 fn with_tool(scene: fn()) {
   scenarios.run(main, autostart: false, () => {
@@ -313,6 +314,18 @@ test "a history from before there were checksums is kept, and gains one at the n
     expect diskwear("add second.csv") == CommandResult {}
     expect read_file_bytes("history") == checked
   })
+}
+
+test "a history from before there were blanks keeps its values, even those of 0" {
+  // The last release saved this.
+  earlier = "6469736b77656172a7c6195b811b2462195647644161845a01c740f6b81aca08241818014162845a"
+    + "01c740f6b81aca0000181800"
+
+  history = history_file.decode(codec.from_hex(earlier) else panic("it isn't hex"))
+  expect history?.days.get(day(1)) == Map<DiskName, Counters>.of_pairs([
+    ("a", counters_of(24, reallocated: 1, pending: 8, temperature: -5)),
+    ("b", counters_of(24, pending: 0, temperature: 0)),
+  ])
 }
 
 test "disks shows each disk's history, which starts again if it's replaced" with scenarios {

@@ -14,8 +14,8 @@ pub fn day(number: Int) -> Date {
 pub fn counters_of(
   hours: Count,
   reallocated: Count = 0,
-  pending: Count = 0,
-  temperature: Int = 35,
+  pending: Count? = 0,
+  temperature: Int? = 35,
 ) -> Counters {
   Counters {
     reallocated_sectors: reallocated,

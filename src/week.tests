@@ -1,4 +1,4 @@
-import ./samples { counters_of, day }
+import ./samples { counters_of, history_of }
 
 test "a summary covers the last seven readings, and ignores one wild temperature" {
   readings = [
@@ -12,12 +12,12 @@ test "a summary covers the last seven readings, and ignores one wild temperature
     counters_of(168, reallocated: 12, pending: 1, temperature: 65_535),
   ]
 
-  expect summarize(List.filled_by(8, i => Reading { day: day(i), counters: readings[i] }))
-    == Summary {
-      reallocated_sectors: 12,
-      newly_reallocated_sectors: 10,
-      peak_pending_sectors: 8,
-      power_on_hours: 168,
-      median_temperature: 34,
-    }
+  history = history_of(List.filled_by(8, i => (i, readings[i])))
+  expect summarize(history.readings_of("a")) == Summary {
+    reallocated_sectors: 12,
+    newly_reallocated_sectors: 10,
+    peak_pending_sectors: 8,
+    power_on_hours: 168,
+    median_temperature: 34,
+  }
 }
