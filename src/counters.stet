@@ -21,9 +21,9 @@ data Row {
   date: Date,
   disk: DiskName,
   reallocated_sectors: Count,
-  pending_sectors: Count,
+  pending_sectors: Count?,
   power_on_hours: Count,
-  temperature: Int,
+  temperature: Int?,
 }
 
 Row is csv.Csv
@@ -31,6 +31,7 @@ Row is csv.Csv
 pub type Problem =
   | cut_short
   | not_utf8
+  | tab_for_number(line: Size)
   | no_readings
   | mixed_days(Date, Date)
   | repeated_disk(DiskName)
@@ -41,6 +42,7 @@ pub Problem is Shown {
     match self {
       :cut_short => "it doesn't end with a line break, so it may have been cut short"
       :not_utf8 => "it isn't UTF-8 text"
+      :tab_for_number(line) => "it has a tab in place of a number, on line {line}"
       :no_readings => "it has no readings"
       :mixed_days(one, other) => "it has readings for both {one} and {other}"
       :repeated_disk(disk) => "it has two readings for {disk}"
@@ -71,15 +73,32 @@ pub fn parse(contents: [u8], today_in_utc: Date) -> CounterFile {
 }
 
 fn parse_text(text: Str, today_in_utc: Date) -> CounterFile {
-  claim csv.decode<Row> failed _ or any csv.decode<Row> returned rows {
-    if is_valid(rows, today_in_utc) {
-      succeeds and result == from_rows(rows, today_in_utc)
-    } else {
-      fails
+  claim csv.decode<Row> failed _
+    or refuse_tabs_as_blanks failed _
+    or any csv.decode<Row> returned rows {
+      if is_valid(rows, today_in_utc) {
+        succeeds and result == from_rows(rows, today_in_utc)
+      } else {
+        fails
+      }
+    }
+
+  rows = csv.decode<Row>(text, ',', csv.RecordOptions { trim_cells: true })
+  if text.has('\t') { refuse_tabs_as_blanks(text) }
+  from_rows(rows, today_in_utc)
+}
+
+// Only spaces make a cell blank, but `trim_cells` takes off tabs too.
+fn refuse_tabs_as_blanks(text: Str) {
+  var reader = csv.named_reader(text, ',')
+  while reader.next() {
+    for at, cell in reader.row {
+      may_be_blank = reader.names[at].trim() is "pending_sectors" | "temperature"
+      if may_be_blank and cell.is_blank() and cell.has('\t') {
+        fail Problem.tab_for_number(reader.line)
+      }
     }
   }
-
-  from_rows(csv.decode<Row>(text, ',', csv.RecordOptions { trim_cells: true }), today_in_utc)
 }
 
 spec fn is_valid(rows: [Row], today_in_utc: Date) -> Bool {

@@ -1,4 +1,4 @@
-import ./samples { day, header }
+import ./samples { counters_of, day, header }
 
 fn parse_rows(rows: Str) -> CounterFile { parse("{header}{rows}", day(10)) }
 
@@ -35,12 +35,42 @@ test "a cell that isn't valid is refused, with its line" {
     "2020-02-30,a,0,0,1,30",
     "2020-01-03, ,0,0,1,30",
     "2020-01-03,a,-1,0,1,30",
-    "2020-01-03,a,0,,1,30",
+    ",a,0,0,1,30",
+    "2020-01-03,a,,0,1,30",
+    "2020-01-03,a,0,0, ,30",
+    "2020-01-03,a,0,-1,1,30",
+    "2020-01-03,a,0,n/a,1,30",
     "2020-01-03,a,0,0,99999999999999999999,30",
     "2020-01-03,a,0,0,1,warm",
   )
 
   expect parse_rows("{row}\n") fails csv.RecordError { line: 2, .. }
+}
+
+test "pending sectors and the temperature may be empty, or have only spaces" {
+  blank = each("", " ", "   ", `""`, `" "`)
+  file = parse_rows("2020-01-03,a,1,{blank},300,41\r\n2020-01-03,b,1,2,300,{blank}\r\n")
+  expect file.disks["a"] == counters_of(300, reallocated: 1, pending: none, temperature: 41)
+  expect file.disks["b"] == counters_of(300, reallocated: 1, pending: 2, temperature: none)
+}
+
+test "a missing column or cell isn't a blank" {
+  column = each("pending_sectors", "temperature")
+  text = header.replace(column, "other") + "2020-01-03,a,0,0,1,30\n"
+  expect parse(text, day(10)) fails csv.RecordError { line: 1, .. }
+  expect parse_rows("2020-01-03,a,0,0,1\n") fails csv.ParseError { kind: :wrong_cell_count, .. }
+}
+
+test "a tab isn't a blank" {
+  heading = each(Text(header), header.replace(",", " ,\t"))
+  cells = each("\t,1,30", "0,1, \t ")
+  text = "{heading}2020-01-03,a,0,,1,\n2020-01-03,b,0,{cells}\n"
+  expect parse(text, day(10)) fails Problem.tab_for_number(3)
+}
+
+test "a tab may be around a number, or in another column" {
+  text = "note,{header}\t,2020-01-03,a,0,\t2,1, \n,,,,,,\n"
+  expect parse(text, day(10)) == parse_rows("2020-01-03,a,0,2,1,\n")
 }
 
 test "a file has to end with a line break, whatever else is wrong with it" {

@@ -612,6 +612,103 @@ test "a threshold has to be a probability" with scenarios {
   })
 }
 
+// The file for one of the first twelve days of March 2025. "gap" has blanks where its "twin" has
+// the last values that "gap" gave, and "ssd" has them where "plain" has the defaults.
+fn night_with_blanks(date: Int) -> Text {
+  var rows: List<(Text, Text, Text)> = [("calm,0", "0", "30")]
+  if date <= 10 {
+    rows.push(
+      (
+        "bad,{2 * date}",
+        if date == 9 { "" } else { "{5 * date}" },
+        if date == 8 { "" } else { "50" },
+      )
+    )
+  }
+
+  rows.push(("gap,1", if date > 2 { "" } else { "40" }, if date > 3 { "" } else { "48" }))
+  rows += [("twin,1", "40", "48"), ("ssd,0", "", ""), ("plain,0", "0", "35")]
+
+  var text = copy header
+  for (disk, pending, temperature) in rows {
+    text.add("2025-03-{date.zero_pad(2)},{disk},{pending},{9000 + 24 * date},{temperature}\n")
+  }
+
+  text
+}
+
+// Adds those twelve days, newest first.
+fn add_nights_with_blanks() -> CommandResult {
+  set_today(Date { year: 2025, month: 3, day: 14 })
+  write_file("failures.csv", "date,disk\n2025-03-11,bad\n")
+  var command = "add"
+  for date in reverse 1..13 {
+    write_file("{date.zero_pad(2)}.csv", night_with_blanks(date))
+    command.add(" {date.zero_pad(2)}.csv")
+  }
+
+  diskwear(command)
+}
+
+test "a blank stands for the last value, and follows a correction to its day" with scenarios {
+  with_tool(() => {
+    expect add_nights_with_blanks().exit_code == 0
+    expected = """
+      DISK   PROBABILITY  LAST READ
+      gap         0.0414  2025-03-12
+      twin        0.0414  2025-03-12
+      plain       0.0060  2025-03-12
+      ssd         0.0060  2025-03-12
+      calm        0.0057  2025-03-12
+
+      """
+    expect predict_at("0") == CommandResult { stdout: expected }
+
+    fixed = night_with_blanks(2)
+      .replace("gap,1,40,", "gap,1,3,")
+      .replace("ssd,0,,9048,", "ssd,0,  ,9048,55")
+    write_file("fixed.csv", fixed)
+    expect diskwear("add fixed.csv").exit_code == 0
+    corrected = """
+      DISK   PROBABILITY  LAST READ
+      twin        0.0493  2025-03-12
+      gap         0.0190  2025-03-12
+      ssd         0.0062  2025-03-12
+      plain       0.0056  2025-03-12
+      calm        0.0054  2025-03-12
+
+      """
+    expect predict_at("0") == CommandResult { stdout: corrected }
+  })
+}
+
+test "a row with blanks is a reading, but a file with any other gap is refused" with scenarios {
+  (row, problem) = each(
+    ("calm,0,0,,30", "power_on_hours: is empty, but must be a whole number"),
+    ("calm,0,0,9312", "a row has a different number of cells than the header"),
+    ("calm,0,n/a,9312,30", "pending_sectors: must be a whole number"),
+  )
+
+  with_tool(() => {
+    expect add_nights_with_blanks().exit_code == 0
+    write_file("good.csv", "{header}2025-03-13,calm,0,,9312,30\n")
+    write_file("bad.csv", "{header}2025-03-14,{row}\n")
+    expect diskwear("add good.csv bad.csv") == failure("\"bad.csv\": \"{problem}, on line 2\"")
+
+    expected = """
+      DISK   DAYS  FIRST READ  LAST READ
+      bad      10  2025-03-01  2025-03-10
+      calm     12  2025-03-01  2025-03-12
+      gap      12  2025-03-01  2025-03-12
+      plain    12  2025-03-01  2025-03-12
+      ssd      12  2025-03-01  2025-03-12
+      twin     12  2025-03-01  2025-03-12
+
+      """
+    expect diskwear("disks") == CommandResult { stdout: expected }
+  })
+}
+
 // A generated file, and what happens to the disks "a" and "b" in it.
 data Night { number: NightNumber, a: Step, b: Step }
 type NightNumber = Int where 1 <= it <= 12
