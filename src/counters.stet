@@ -17,6 +17,11 @@ pub data Counters {
 
 pub data CounterFile { day: Date, disks: Map<DiskName, Counters> }
 
+pub fn CounterFile.count_blanks(self) -> Int {
+  @disks.count((_, counters) => counters.pending_sectors is none)
+    + @disks.count((_, counters) => counters.temperature is none)
+}
+
 data Row {
   date: Date,
   disk: DiskName,

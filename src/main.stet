@@ -84,10 +84,14 @@ fn add(history_path: Path, counter_paths: [cli.File]) {
   claim succeeds == files.Files.add_to_history returned :ok(_)
   claim files.read_counters failed _ or files.Files.add_to_history called
 
-  // It warns of what that save dropped, and of nothing if it fails.
+  // It warns of what that save dropped and then of blanks, and of nothing if it fails.
   claim if succeeds {
     any files.Files.add_to_history(_, added) returned :ok(dropped) {
-      any warn(given) returned _ { given == report.drop_warnings(counter_paths, added, dropped) }
+      any warn(given) returned _ {
+        given
+          == report.drop_warnings(counter_paths, added, dropped)
+            + report.blank_warnings(counter_paths, added)
+      }
     }
   } else {
     warn never called
@@ -96,7 +100,10 @@ fn add(history_path: Path, counter_paths: [cli.File]) {
   today = time.date(Clock.now())
   added = counter_paths.map(file => files.read_counters(file.path(), today))
   dropped = files.add_to_history(history_path, added)
-  warn(report.drop_warnings(counter_paths, added, dropped))
+  warn(
+    report.drop_warnings(counter_paths, added, dropped)
+      + report.blank_warnings(counter_paths, added)
+  )
 }
 
 fn predict(history_path: Path, options: Predict) {

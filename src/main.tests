@@ -612,6 +612,27 @@ test "a threshold has to be a probability" with scenarios {
   })
 }
 
+fn blank_warning(file: Str, count: Int) -> Text { "diskwear: {file} has blank cells: {count}\n" }
+
+test "warnings of blanks come after those of dropped readings, and only once it's saved"
+    with scenarios {
+  with_tool(() => {
+    write_file("both.csv", "{header}2020-01-01,a,0,,24,\n2020-01-01,b,0,0,24, \n")
+    write_file("one blank.csv", "note,{header},2020-01-01,a,0,,24,30\n")
+    command = `add both.csv second.csv "one blank.csv" both.csv corrected.csv`
+    set_disk_fault(:full)
+    expect diskwear(command) == failure(`"history": the disk is full`)
+
+    set_disk_fault(:ok)
+    stderr = drop_warning("one blank.csv", "2020-01-01", 1)
+      + drop_warning("corrected.csv", "2020-01-01", 1)
+      + blank_warning("both.csv", 3)
+      + blank_warning("one blank.csv", 1)
+      + blank_warning("both.csv", 3)
+    expect diskwear(command) == CommandResult { stderr }
+  })
+}
+
 // The file for one of the first twelve days of March 2025. "gap" has blanks where its "twin" has
 // the last values that "gap" gave, and "ssd" has them where "plain" has the defaults.
 fn night_with_blanks(date: Int) -> Text {
@@ -652,7 +673,9 @@ fn add_nights_with_blanks() -> CommandResult {
 
 test "a blank stands for the last value, and follows a correction to its day" with scenarios {
   with_tool(() => {
-    expect add_nights_with_blanks().exit_code == 0
+    counts = [4, 4, 4, 5, 5, 4, 4, 4, 4, 3, 2, 2]
+    warnings = List.filled_by(12, i => blank_warning("{(12 - i).zero_pad(2)}.csv", counts[i]))
+    expect add_nights_with_blanks() == CommandResult { stderr: warnings.join("") }
     expected = """
       DISK   PROBABILITY  LAST READ
       gap         0.0414  2025-03-12
@@ -668,7 +691,7 @@ test "a blank stands for the last value, and follows a correction to its day" wi
       .replace("gap,1,40,", "gap,1,3,")
       .replace("ssd,0,,9048,", "ssd,0,  ,9048,55")
     write_file("fixed.csv", fixed)
-    expect diskwear("add fixed.csv").exit_code == 0
+    expect diskwear("add fixed.csv") == CommandResult { stderr: blank_warning("fixed.csv", 1) }
     corrected = """
       DISK   PROBABILITY  LAST READ
       twin        0.0493  2025-03-12

@@ -120,6 +120,27 @@ fn drop_warning(file: cli.File, day: Date, count: Size) -> LogLine {
   "{system.unquoted_line(file.text())} replaces {day}, and drops the readings of disks: {count}"
 }
 
+pub fn blank_warnings(paths: [cli.File], added: [CounterFile]) -> List<LogLine> {
+  require paths.size == added.size
+
+  claim result.size == added.count(file => file.count_blanks() > 0)
+  claim every i, file in added {
+    if file.count_blanks() > 0 { result.has(blank_warning(paths[i], file.count_blanks())) }
+  }
+
+  var lines = List<LogLine>()
+  for at, file in added {
+    count = file.count_blanks()
+    if count > 0 { lines.push(blank_warning(paths[at], count)) }
+  }
+
+  lines
+}
+
+fn blank_warning(file: cli.File, count: Int) -> LogLine {
+  "{system.unquoted_line(file.text())} has blank cells: {count}"
+}
+
 // Says what the predictions leave out, so that silence isn't taken for good health.
 pub fn warnings(history: History, past: [DiskFailure], today_in_utc: Date) -> List<LogLine> {
   // Nothing falls three days behind in silence, unless it's a disk that has failed or is retired.
