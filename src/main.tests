@@ -1,12 +1,13 @@
 // These tests run the real main on a simulated machine.
 import codec
+import random
 import server/scenarios {
   CommandResult, check_all_or_nothing, check_concurrent, move_clock, read_file, read_file_bytes,
   run_command, set_disk_fault, write_file,
 }
 import sim
 import time { Date }
-import ./counters { Counters, DiskName }
+import ./counters { Count, CounterFile, Counters, DiskName }
 import ./history { History }
 import ./history_file
 import ./samples { Shop, counters_of, day, header, history_from }
@@ -1107,5 +1108,94 @@ test "a replay made while a file is added is from before it or after it" with sc
       "--history history add night.csv",
       "--history history replay --failures failures.csv --from {day(10)} --within 3 --threshold 0",
     )
+  })
+}
+
+data Gauges { pending: Gauge?, temperature: Gauge? }
+type Gauge = Int where 0 <= it <= 60
+
+// Returns the shop's files, with the pending sectors and temperatures taken from `gauges` in turn.
+fn files_with(shop: Shop, gauges: [Gauges]) -> List<CounterFile> {
+  var files = shop.files(), used = 0
+  for edit file in files {
+    for name in file.disks.keys() {
+      drawn = gauges[used % gauges.size]
+      file.disks[name].pending_sectors = drawn.pending.map(count => Count(count))
+      file.disks[name].temperature = drawn.temperature.map(degrees => Int(degrees))
+      used += 1
+    }
+  }
+
+  files
+}
+
+// Looks back from the last of `files` for each blank, as far as the disk's first reading.
+fn written_in(files: [CounterFile], name: DiskName) -> Counters {
+  var found = files[files.size - 1].disks[name], later = found
+  for file in reverse files {
+    earlier = file.disks.get(name) else continue
+    if earlier.power_on_hours > later.power_on_hours { break }
+    if earlier.reallocated_sectors > later.reallocated_sectors { break }
+    if found.pending_sectors is none { found.pending_sectors = earlier.pending_sectors }
+    if found.temperature is none { found.temperature = earlier.temperature }
+    later = earlier
+  }
+
+  if found.pending_sectors is none { found.pending_sectors = 0 }
+  if found.temperature is none { found.temperature = 35 }
+  found
+}
+
+fn cell_of(value: Int?) -> Text {
+  if value is some(number) { "{number}" } else { "" }
+}
+
+// Adds the files to a new history, in two runs, and returns what the other commands then say.
+fn answers_from(history: Str, files: [CounterFile]) -> List<CommandResult> {
+  for batch in files.chunks(files.size / 2 + 1) {
+    for file in batch {
+      rows = file.disks.map((name, counters) => {
+        Counters { reallocated_sectors, pending_sectors, power_on_hours, temperature } = counters
+        Text("{file.day},{name},{reallocated_sectors},{cell_of(pending_sectors)},")
+          + "{power_on_hours},{cell_of(temperature)}\n"
+      })
+
+      write_file("{file.day}.csv", header + rows.join(""))
+    }
+
+    names = batch.map(file => "{file.day}.csv").join(" ")
+    expect run_command("--history {history} add {names}").exit_code == 0
+  }
+
+  thresholds = List.filled_by(100, i => "--threshold 0.{i.zero_pad(2)}").join(" ")
+  commands: List<Text> = [
+    "disks",
+    "predict --failures failures.csv --within 3 --threshold 0",
+    "replay --failures failures.csv --within 3 --from {day(14)} {thresholds}",
+  ]
+
+  commands.map(command => run_command("--history {history} {command}"))
+}
+
+test "blanks that are added in any order give the answers of their values, written in" (
+  shop: Shop,
+  gauges: [Gauges; 23],
+  seed: u64,
+) with scenarios {
+  files = files_with(shop, gauges)
+  written = List.filled_by(files.size, at => CounterFile {
+    day: files[at].day,
+    disks: Map.of(files[at].disks.keys(), name => (name, written_in(files[..at + 1], name))),
+  })
+
+  var shuffled = copy files, rng = random.new(seed)
+  rng.shuffle(edit shuffled)
+  with_tool(() => {
+    set_today(day(40))
+    past = shop.past().map(row => "{row.date},{row.disk}\n")
+    write_file("failures.csv", "date,disk\n" + past.join(""))
+    expected = answers_from("written", written)
+    expect expected[1].exit_code == 0
+    expect answers_from("blank", shuffled) == expected
   })
 }
