@@ -18,6 +18,11 @@ pub data Counters {
 pub data CounterFile { day: Date, disks: Map<DiskName, Counters> }
 
 pub fn CounterFile.count_blanks(self) -> Int {
+  // No blank goes uncounted, and a file with none has a count of 0.
+  claim (result > 0) == any _, counters in @disks {
+    counters.pending_sectors is none or counters.temperature is none
+  }
+
   @disks.count((_, counters) => counters.pending_sectors is none)
     + @disks.count((_, counters) => counters.temperature is none)
 }

@@ -179,7 +179,11 @@ fn History.entries_of(self, name: DiskName) -> List<Entry> {
 
 pub fn History.readings_of(self, name: DiskName) -> List<Reading> {
   claim lives.is_one_a_day(result)
-  claim result == blanks.fill(@entries_of(name))
+
+  // Each row is a reading, whose blanks are filled from that disk's earlier rows.
+  spec entries = @entries_of(name)
+  claim result.size == entries.size
+  claim every i, reading in result { blanks.is_filled(reading, entries[..i + 1]) }
 
   blanks.fill(@entries_of(name))
 }
