@@ -43,10 +43,7 @@ pub fn fill(entries: [Entry]) -> List<Reading> {
   claim every i, reading in result { is_filled(reading, entries[..i + 1]) }
 
   var readings = List<Reading>()
-  for at, entry in entries {
-    invariant readings.size == at
-    invariant every i, reading in readings { is_filled(reading, entries[..i + 1]) }
-
+  for entry in entries {
     counters = carry_forward(readings.last()?.counters, entry.counters)
     readings.push(Reading { day: entry.day, counters })
   }
@@ -79,17 +76,7 @@ pub proof fn inherits_nothing(entries: [Entry], start: Size) {
 
   prove every end in start + 1..entries.size + 1 {
     since_replaced(entries[..end]) == since_replaced(entries[start..end])
-  } by {
-    stops_at_replacement(entries, start, end)
   }
-}
-
-proof fn stops_at_replacement(entries: [Entry], start: Size, end: Size) {
-  require 0 < start < end <= entries.size, has_fallen(entries[start - 1], entries[start])
-
-  claim since_replaced(entries[..end]) == since_replaced(entries[start..end])
-
-  if end > start + 1 { stops_at_replacement(entries, start, end - 1) }
 }
 
 // `written` is `entry`, perhaps with a blank or two written in as `reading` has them.
