@@ -82,6 +82,9 @@ Each needs `--history FILE`. The exit code is 0 whether or not disks are listed,
 that lacks disks which its day had just before, from the history or from an earlier argument, `add`
 warns `one.csv replaces 2025-12-31, and drops the readings of disks: 199`. It still exits with 0.
 
+After those warnings comes one for each file that has blank cells (see Files), in the order of the
+arguments, as in `night.csv has blank cells: 3`. That exits with 0 too.
+
 `predict` warns when readings stop coming, at any threshold, and even if it can't train:
 - `no readings since 2025-12-31: check the collector`, if the history's newest day is three or more
   days before today in UTC.
@@ -102,6 +105,15 @@ temperature is in °C. A disk's name can be anything that stays the same, such a
 It has to end with a line break, LF or CRLF, or it's refused as one that may have been cut short.
 **A cut between rows can't be seen,** since it looks like a night with fewer disks.
 
+`pending_sectors` and `temperature` may be **blank**, which means empty or only spaces. The row still
+counts as a reading. A blank in the other four columns, a missing cell or text such as `n/a` makes
+the file bad.
+- A blank stands for the disk's latest value in that column on an earlier day, however long ago.
+- If there's none, blank pending sectors stand for 0, and a blank temperature for 35.
+- **Nothing is carried across a replacement,** so a new disk never takes on the old one's values.
+- That goes by the days, and not by when the files were added. Adding or correcting an earlier day
+  changes what the later blanks stand for.
+
 The **list of failures** is yours to keep, and needn't end with a line break. Give the day that the
 disk failed, which mustn't be after its replacement's first reading. A later date blames the
 replacement, and spoils the model. `predict` warns of that once the replacement has a week of
@@ -114,15 +126,24 @@ readings after the date.
 ### Proved
 **Adding files**
 - A counter file that doesn't end with a line break is refused.
-- Once a counter file's rows have been read, it's accepted exactly when it has a row, one date, no
-  disk twice, and no date after tomorrow. Each row becomes its own disk's reading.
+- Once a counter file's rows have been read, and each cell has passed, it's accepted exactly when it
+  has a row, one date, no disk twice, and no date after tomorrow. Each row becomes its own disk's
+  reading.
 - `add` saves nothing until it has read every file, and then saves them all in one update. Each day
   is left with exactly the readings of the last file for it, and no other day changes.
 - The update counts, for each file, the disks that it lacks and that its day had just before. No
   reading goes uncounted. An `add` that succeeds warns of each count above 0 that the save hands
   back, and one that fails warns of none.
+- An `add` that succeeds warns of each file that has a blank, and one that fails warns of none.
 - A saved history reads back as it was. `add` won't save over a file that doesn't read as a history,
   and no other command writes any file.
+
+**Blanks**
+- Each row in the history is a reading, with the numbers that it gave. A blank has the disk's latest
+  value on an earlier day since it was replaced, or else 0 or 35. No later day comes into it.
+- A new disk's readings are just what they'd be if no disk had had its name before it.
+- Writing in what any of the blanks stand for changes no reading. That the commands then print the
+  same, in whatever order the files were added, is only tested.
 
 **Who gets a prediction**
 - A disk's history starts again exactly where its reallocated sectors or power-on hours fall from
@@ -170,7 +191,8 @@ readings after the date.
 
 ### Where the proofs stop
 - They only know of a replacement by its counters. A used disk whose reallocated sectors and hours
-  are both at least those of the old one is taken for the same disk.
+  are both at least those of the old one is taken for the same disk, so its blanks may stand for the
+  old one's values.
 - They take both kinds of file at their word, even if a failure's date is late, or a counter file
   was cut between rows. That a cut just after a line break in a quoted cell is refused is only
   tested.
@@ -185,9 +207,10 @@ Each probability that Python returns is between 0 and 1. If one isn't, the progr
 code 101, and lists nothing.
 
 ### Only tested
-The command line, today's date, reading CSV, the output of `disks`, the table's layout, and that a
-probability prints as the very number that was compared with the threshold. So is the rest about
-warnings: their wording and order, that none is repeated or a false alarm, and those about failures
+The command line, today's date, reading CSV and which of its cells are blank, opening an earlier
+release's history, the output of `disks`, the table's layout, and that a probability prints as the
+very number that was compared with the threshold. So is the rest about warnings: their wording and
+order, the number of blank cells, that none is repeated or a false alarm, and those about failures
 and waiting disks, and which of them `replay` gives.
 
 All of the Python is only tested too, against a plain fit that's written in Stet. The model has only
@@ -195,7 +218,7 @@ been tried on made-up disks, and its probabilities are only as good as the failu
 
 ## Speed
 A year of 200 disks takes about 3 seconds to predict from. Five years of 1,000 disks takes about 70
-seconds and 1.2 GB, nearly all of that time in training.
+seconds and 1.4 GB, Python included, with nearly all of that time in training.
 
 Replaying the last six months of those 200 disks takes about a second, and trying all 10,001
 thresholds adds less than another. For the 1,000 disks, the last six months take under two minutes,
