@@ -25,7 +25,8 @@
 11. In a replay, a disk has one outcome at most, and is never caught by a listing of another disk
     with its name.
 12. `replay` writes no file.
-13. A blank gives the same probabilities as the value that it stands for would, written in its place.
+13. A blank gives the same probabilities as the value that it stands for would, written in its
+    place.
 14. Files for different days give the same answers in whatever order they're added.
 15. A history that an earlier release saved still opens, and gives the same answers.
 
