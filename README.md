@@ -126,15 +126,13 @@ readings after the date.
 ### Proved
 **Adding files**
 - A counter file that doesn't end with a line break is refused.
-- Once a counter file's rows have been read, and each cell has passed, it's accepted exactly when it
-  has a row, one date, no disk twice, and no date after tomorrow. Each row becomes its own disk's
-  reading.
+- Otherwise, if its cells are all valid, it's accepted exactly when it has a row, one date, no disk
+  twice, and no date after tomorrow. Each row becomes its own disk's reading.
 - `add` saves nothing until it has read every file, and then saves them all in one update. Each day
   is left with exactly the readings of the last file for it, and no other day changes.
-- The update counts, for each file, the disks that it lacks and that its day had just before. No
-  reading goes uncounted. An `add` that succeeds warns of each count above 0 that the save hands
-  back, and one that fails warns of none.
-- An `add` that succeeds warns of each file that has a blank, and one that fails warns of none.
+- When a file replaces a day, every disk that loses its reading is counted.
+- An `add` that succeeds warns of each file that has a blank, and of each that's counted as dropping
+  readings. One that fails gives no warning.
 - A saved history reads back as it was. `add` won't save over a file that doesn't read as a history,
   and no other command writes any file.
 
@@ -152,12 +150,12 @@ readings after the date.
   it gets exactly one, unless it's listed as having failed on or after the day of its last reading.
 - Its probability is Python's answer, give or take rounding, for a summary of its own last seven
   readings. None of those is from before its history started again.
-- `predict` only fails if it can't read a file or print, if Python fails, or if a disk is due a
-  prediction and there's no failure or no survivor to learn from.
+- `predict` only fails if a file is bad or can't be read, if it can't print, if Python fails, or if
+  a disk is due a prediction and there's no failure or no survivor to learn from.
 
 **What the model learns from**
-- Once the rows of the list of failures have been read, it's accepted, whole, exactly when it has no
-  date after tomorrow.
+- A list of failures whose cells are all valid is accepted, whole, exactly when it has no date after
+  tomorrow.
 - A failure is put down to the disk of that name that was last read before that day, and no other.
 - The model is trained once, on one example for each reading, from a disk's seventh on, whose
   outcome is known. It *failed soon* if the disk's first failure came after that day and within the
@@ -177,11 +175,9 @@ readings after the date.
 **Replays**
 - The model is trained once, as for `predict`, on the readings and failures dated on or before
   `--from`. `replay` fails if there's no night from then on, or no failure or no survivor to learn
-  from, and otherwise only if it can't read a file or print, or if Python fails.
-- On each night, a disk gets a probability exactly if it was the latest of its name to be read, had
-  its week, and wasn't listed as failing from the day of its last reading to that night. That
-  probability is Python's answer, give or take rounding, for its last seven readings up to that
-  night. Nothing that's dated later comes into either.
+  from. Otherwise it only fails as `predict` does, over a file, printing or Python.
+- On each night, the rules under "Who gets a prediction" decide which disks get a probability, and
+  from which readings. No reading or failure that's dated after that night comes into it.
 - Each disk is judged once, unless it had failed by `--from`, and by its own earliest failure up to
   the newest day. None is judged by a night on which another disk had its name.
 - Its outcome, the night that it's listed from and its days of warning are as the table above says.
@@ -190,16 +186,18 @@ readings after the date.
   their median warning. Putting the totals, or the disks of `--by-disk`, into rows is only tested.
 
 ### Where the proofs stop
+- They begin once a file has been read as CSV. That no row is lost in that reading isn't proved.
+  That a cut just after a line break in a quoted cell is refused is only tested.
 - They only know of a replacement by its counters. A used disk whose reallocated sectors and hours
-  are both at least those of the old one is taken for the same disk, so its blanks may stand for the
-  old one's values.
-- They take both kinds of file at their word, even if a failure's date is late, or a counter file
-  was cut between rows. That a cut just after a line break in a quoted cell is refused is only
-  tested.
+  are both at least those of the old one is taken for the same disk, even if the old one's failure
+  is listed. So it doesn't wait a week, it's judged at first by the old one's readings, and its
+  blanks may stand for the old one's values.
+- They take both kinds of file at their word, even if a date is wrong, a failure names the wrong
+  disk, or a counter file was cut between rows.
 - They end at the call that saves the history. That it's saved whole or not at all, through crashes,
   power cuts and runs at the same time, is only tested. So is that its checksum catches damage, and
-  that the counts that it hands back are those of the update that was saved. An `add` that's killed
-  or fails in the last instant of its save may have dropped readings without the warning.
+  that the counts of dropped readings get from the save to the warnings unchanged. An `add` that's
+  killed or fails in the last instant of its save may have dropped readings without the warning.
 - They're about runs that don't panic or run out of memory.
 
 ### Checked on every call
@@ -209,9 +207,11 @@ code 101, and lists nothing.
 ### Only tested
 The command line, today's date, reading CSV and which of its cells are blank, opening an earlier
 release's history, the output of `disks`, the table's layout, and that a probability prints as the
-very number that was compared with the threshold. So is the rest about warnings: their wording and
-order, the number of blank cells, that none is repeated or a false alarm, and those about failures
-and waiting disks, and which of them `replay` gives.
+very number that was compared with the threshold.
+
+Of the warnings above, it's only proved that they're given. Their order and what they say, including
+their names, dates and numbers, are only tested, as is that none is repeated or a false alarm. So
+are the warnings about failures and waiting disks, and which warnings `replay` gives.
 
 All of the Python is only tested too, against a plain fit that's written in Stet. The model has only
 been tried on made-up disks, and its probabilities are only as good as the failures that it has seen.
