@@ -1199,3 +1199,58 @@ test "blanks that are added in any order give the answers of their values, writt
     expect answers_from("blank", shuffled) == expected
   })
 }
+
+// The file for one of the first 16 days of March 2025. "sn7" is last read on the 10th, "bay" is
+// replaced on the 13th, and "worn" has a bad reading on the 16th.
+fn night_of_five(date: Int) -> Text {
+  hours = 24 * date
+  var rows: List<Text> = ["sound,0,0,{1000 + hours},30", "aging,{2 * date},0,{9000 + hours},36"]
+  rows.push(if date < 16 { "worn,{5 * date},3,{20000 + hours},40" } else { "worn,0,0,0,0" })
+  if date <= 10 { rows.push("sn7,{8 * date},4,{15000 + hours},41") }
+  rows.push(
+    if date < 13 { "bay,{6 * date},2,{18000 + hours},39" } else { "bay,0,0,{hours - 288},31" }
+  )
+  header + rows.map(row => "2025-03-{date.zero_pad(2)},{row}\n").join("")
+}
+
+// Runs the scene on the last of those days, and checks that it saves nothing.
+fn with_five_disks(scene: fn()) {
+  with_tool(() => {
+    set_today(Date { year: 2025, month: 3, day: 16 })
+    var command = "add"
+    for date in 1..=16 {
+      write_file("{date}.csv", night_of_five(date))
+      command.add(" {date}.csv")
+    }
+
+    expect diskwear(command) == CommandResult {}
+    write_file("failures.csv", "date,disk\n2025-03-11,sn7\n2025-03-13,bay\n")
+    saved = read_file_bytes("history")
+    scene()
+    expect read_file_bytes("history") == saved
+  })
+}
+
+const worn_is_waiting =
+  "diskwear: worn started again on 2025-03-16, with no failure listed: check its readings\n"
+    + "diskwear: disks still waiting for 7 days of readings: 2\n"
+
+test "a disk that a bad reading takes off the list is named, even if there's no model"
+    with scenarios {
+  with_five_disks(() => {
+    stdout = """
+      DISK   PROBABILITY  LAST READ
+      aging       0.1474  2025-03-16
+      sound       0.0001  2025-03-16
+
+      """
+    expect diskwear("predict --failures failures.csv --threshold 0 --within 5")
+      == CommandResult { stdout, stderr: worn_is_waiting }
+
+    untrained = diskwear("predict --failures failures.csv --threshold 0")
+    expect untrained.exit_code == 1 and untrained.stderr.starts_with(worn_is_waiting)
+
+    replayed = replay_from("2025-03-13", "--threshold 0.1")
+    expect replayed.exit_code == 0 and replayed.stderr == ""
+  })
+}
