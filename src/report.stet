@@ -3,10 +3,11 @@ import cli
 import system
 import time { Date }
 import unicode
-import ./counters { CounterFile }
+import ./counters { CounterFile, DiskName }
 import ./failures { DiskFailure }
 import ./forecast { Prediction, Probability }
 import ./history { Disk, History }
+import ./lives { Life }
 import ./outcomes { Outcome, Tally }
 import ./tracks { Track }
 import ./training { Horizon }
@@ -156,6 +157,29 @@ pub fn warnings(history: History, past: [DiskFailure], today_in_utc: Date) -> Li
     }
   }
 
+  // Nor does a disk start again unnamed, unless it's retired or the one before it has failed.
+  claim if history.newest_day() is some(newest) {
+    every disk in history.disks() {
+      if forecast.standing(disk, past) is :waiting
+          and time.days_between(disk.life.latest().day, newest) <= 30
+          and follows_no_failure(disk.name, history.lives_of(disk.name), past) {
+        result.has(restart_warning(disk))
+      }
+    }
+  }
+
+  // So a name with a week of readings, the last of them recent, never goes without both a
+  // prediction and a warning, unless it's on the list of failures.
+  claim if history.newest_day() is some(newest) {
+    every disk in history.disks() {
+      if history.readings_of(disk.name).size >= 7
+          and time.days_between(disk.life.latest().day, newest) <= 30
+          and past.all(failure => failure.disk != disk.name) {
+        forecast.is_due(disk, past) or result.has(restart_warning(disk))
+      }
+    }
+  }
+
   current = history.disks()
   var lines = List<LogLine>()
   if history.newest_day() is some(newest) {
@@ -177,6 +201,13 @@ pub fn warnings(history: History, past: [DiskFailure], today_in_utc: Date) -> Li
   lines
 }
 
+// The last of `lives` replaced a disk to which no listed failure belongs.
+spec fn follows_no_failure(name: DiskName, lives: [Life], past: [DiskFailure]) -> Bool {
+  lives.size >= 2 and every failure in past {
+    not failures.belongs_to(failure, name, lives, lives[lives.size - 2])
+  }
+}
+
 // A disk is measured against the history's newest day and not today, so that a collector that stops
 // doesn't make every disk overdue, and then retire them all.
 fn is_overdue(disk: Disk, past: [DiskFailure], newest: Date) -> Bool {
@@ -188,6 +219,11 @@ fn collector_warning(newest: Date) -> LogLine { "no readings since {newest}: che
 
 fn unread_warning(disk: Disk) -> LogLine {
   "{system.unquoted_line(disk.name)} has not been read since {disk.life.latest().day}"
+}
+
+fn restart_warning(disk: Disk) -> LogLine {
+  started: LogLine = "{system.unquoted_line(disk.name)} started again on {disk.life.first().day}"
+  "{started}, with no failure listed: check its readings"
 }
 
 pub fn failure_warnings(history: History, past: [DiskFailure]) -> List<LogLine> {

@@ -1,5 +1,5 @@
 import ./counters { CounterFile, Counters, DiskName }
-import ./samples { counters_of, day, history_of }
+import ./samples { Shop, counters_of, day, history_from, history_of }
 import ./training
 
 // Each disk is read on every day from its first to its last.
@@ -101,4 +101,41 @@ test "a failure is pinned on the disk that failed, or else there's a warning" (
     and history.disks()[0].life.first().day == day(replaced)
 
   expect warnings(history, past, day(last_day)).size == if is_right { 0 } else { 1 }
+}
+
+// Works out from the files the day on which a waiting disk started again, if that needs a warning.
+fn plain_restart(files: [CounterFile], name: DiskName, past: [DiskFailure]) -> Date? {
+  read = files.filter(file => file.disks.has(name))
+  var starts: List<Date> = [read[0].day]
+  for at in 1..read.size {
+    (was, now) = (read[at - 1].disks[name], read[at].disks[name])
+    if now.power_on_hours < was.power_on_hours
+        or now.reallocated_sectors < was.reallocated_sectors {
+      starts.push(read[at].day)
+    }
+  }
+
+  [earlier, start] = starts.last_items(2) else return none
+  last = read[read.size - 1].day
+  failed = past.filter(failure => failure.disk == name).map(failure => failure.date)
+  if read.count(file => file.day >= start) >= 7 { return none }
+  if failed.any(date => earlier < date <= start or (date > start and date >= last)) { return none }
+  if time.days_between(last, files[files.size - 1].day) > 30 { none } else { start }
+}
+
+test "exactly the waiting disks that no failure explains are named, just before the count" (
+  drawn: Shop,
+  idle: Days,
+) {
+  newest = CounterFile { day: day(35 + idle), disks: Map.of_pairs([("new", counters_of(0))]) }
+  files = drawn.files() + [newest]
+  names: List<DiskName> = ["a", "b"]
+  expected = names.filter_map(name => {
+    start = try plain_restart(files, name, drawn.past())
+    Text("{name} started again on {start}, with no failure listed: check its readings")
+  })
+
+  lines = warnings(history_from(files), drawn.past(), newest.day).map(line => Text("{line}"))
+  expect lines.count(line => line.contains("started again")) == expected.size
+  expect lines[..lines.size - 1].last_items(expected.size) == expected
 }
