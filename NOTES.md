@@ -1,11 +1,7 @@
 # Notes
 
 ## Open questions about the spec
-1. Should a blank be carried across a replacement? The ticket on blank cells says that it stands for
-   the disk's latest earlier value, "however long ago". For a new disk in an old one's bay, that
-   could be the old disk's last value, which rule 3 forbids: a new disk that never reports pending
-   sectors would keep the dead one's for good. So nothing is carried across, and its blanks stand
-   for 0 and 35 until it has values of its own.
+None.
 
 ## Rules that must always hold
 1. A disk gets no prediction until it has readings from seven separate days.
@@ -29,6 +25,8 @@
     place.
 14. Files for different days give the same answers in whatever order they're added.
 15. A history that an earlier release saved still opens, and gives the same answers.
+16. `predict` names every disk that's waiting because it started again with no failure listed,
+    unless it's retired, even when it can't train.
 
 ## Other rules
 - The seven days needn't be in a row. The model sees a disk's last seven readings.
@@ -65,8 +63,11 @@
 - When no disk is listed, standard output is empty.
 - `predict` warns of how many disks are waiting for their week, and of each failure that has no
   readings before it, or whose disk has seven or more readings after it.
-- The collector's warning comes first, then those of disks that haven't been read, then the rest.
-  If `predict` can't read the history or the list of failures, it gives that error and no warnings.
+- The collector's warning comes first, then those of disks that haven't been read, of failures and
+  of disks that started again, and last the count of waiting disks. If `predict` can't read the
+  history or the list of failures, it gives that error and no warnings.
+- Only a failure of the disk just before it explains why a disk started again. One of an earlier
+  disk with that name doesn't, and nor does one that's dated after the new disk's first reading.
 - A failure belongs to the disk of that name that was last read before that day. If a disk has
   several, the earliest counts, and the model learns nothing from its readings from that day on.
 - The model learns that a disk survived only from a day that's at least the horizon before its last

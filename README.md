@@ -93,6 +93,12 @@ arguments, as in `night.csv has blank cells: 3`. That exits with 0 too.
   because it's listed as having failed. **After 30 days a disk is taken to be retired, and the
   warning stops.**
 
+One bad reading, such as a row of zeros, makes a disk start again and leave the list for a week. So
+`predict` names each waiting disk that replaced one with no listed failure, unless it's retired:
+`host4/bay4 started again on 2026-01-01, with no failure listed: check its readings`. These come in
+order of name, just before the count of waiting disks, and even if it can't train. Add a corrected
+file for that day, or list the failure.
+
 ## Files
 Both are CSV with a heading. Columns may be in any order, and other columns are ignored.
 
@@ -168,9 +174,12 @@ readings after the date.
 - When `predict` succeeds, that list is all that it prints on standard output. Each row has its own
   disk's name, probability and last day.
 
-**Readings that stop**
+**Readings that stop or start again**
 - Once `predict` has read its files, and before it trains, it warns if the newest day is three or
   more days old, and of each disk that's 3 to 30 days behind that day and not listed as failed.
+- It also names each waiting disk that replaced one to which no listed failure belongs, unless it's
+  over 30 days behind. So a name that has seven readings, isn't retired and isn't on the list of
+  failures always gets a prediction or that warning, if `predict` succeeds.
 
 **Replays**
 - The model is trained once, as for `predict`, on the readings and failures dated on or before
@@ -211,7 +220,7 @@ very number that was compared with the threshold.
 
 Of the warnings above, it's only proved that they're given. Their order and what they say, including
 their names, dates and numbers, are only tested, as is that none is repeated or a false alarm. So
-are the warnings about failures and waiting disks, and which warnings `replay` gives.
+are the warnings about failures, the count of waiting disks, and which warnings `replay` gives.
 
 All of the Python is only tested too, against a plain fit that's written in Stet. The model has only
 been tried on made-up disks, and its probabilities are only as good as the failures that it has seen.

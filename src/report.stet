@@ -6,8 +6,8 @@ import unicode
 import ./counters { CounterFile, DiskName }
 import ./failures { DiskFailure }
 import ./forecast { Prediction, Probability }
-import ./history { Disk, History }
-import ./lives { Life }
+import ./history { Disk, History, is_current }
+import ./lives { Life, Reading }
 import ./outcomes { Outcome, Tally }
 import ./tracks { Track }
 import ./training { Horizon }
@@ -180,25 +180,43 @@ pub fn warnings(history: History, past: [DiskFailure], today_in_utc: Date) -> Li
     }
   }
 
-  current = history.disks()
+  newest = history.newest_day() else return failure_warnings(history, past)
   var lines = List<LogLine>()
-  if history.newest_day() is some(newest) {
-    if time.days_between(newest, today_in_utc) >= days_until_overdue {
-      lines.push(collector_warning(newest))
-    }
-
-    overdue = current.filter(disk => is_overdue(disk, past, newest))
-    lines.append(overdue.map(disk => unread_warning(disk)))
+  if time.days_between(newest, today_in_utc) >= days_until_overdue {
+    lines.push(collector_warning(newest))
   }
 
+  current = history.disks()
+  prove every disk in current {
+    disk.life.readings.size == history.readings_of(disk.name).size
+      or history.lives_of(disk.name).size >= 2
+  } by {
+    one_life_has_all(disk.life, history.readings_of(disk.name), history.lives_of(disk.name))
+  }
+
+  overdue = current.filter(disk => is_overdue(disk, past, newest))
+  lines.append(overdue.map(disk => unread_warning(disk)))
   lines.append(failure_warnings(history, past))
 
-  waiting = current.count(disk => forecast.standing(disk, past) is :waiting)
-  if waiting > 0 {
-    lines.push("disks still waiting for {week.days} days of readings: {waiting}")
+  waiting = current.filter(disk => forecast.standing(disk, past) is :waiting)
+  restarted = waiting.filter(
+    disk => not is_retired(disk, newest) and is_unexplained(disk.name, history, past)
+  )
+  lines.append(restarted.map(disk => restart_warning(disk)))
+  if waiting.size > 0 {
+    lines.push("disks still waiting for {week.days} days of readings: {waiting.size}")
   }
 
   lines
+}
+
+// Whether the disk that has this name now replaced one that isn't listed as having failed. That may
+// only be a bad reading, which would keep a worn disk off the list for a week.
+fn is_unexplained(name: DiskName, history: History, past: [DiskFailure]) -> Bool {
+  claim result == follows_no_failure(name, history.lives_of(name), past)
+
+  lives = history.lives_of(name)
+  lives.size >= 2 and failures.day_of(past, name, lives, lives.size - 2) is none
 }
 
 // The last of `lives` replaced a disk to which no listed failure belongs.
@@ -208,11 +226,24 @@ spec fn follows_no_failure(name: DiskName, lives: [Life], past: [DiskFailure]) -
   }
 }
 
+proof fn one_life_has_all(life: Life, readings: [Reading], lives: [Life]) {
+  require is_current(life, readings), lives.flat_map(one => one.readings) == readings
+
+  claim life.readings.size == readings.size or lives.size >= 2
+
+  if lives.size == 1 { prove readings == lives[0].readings }
+}
+
 // A disk is measured against the history's newest day and not today, so that a collector that stops
 // doesn't make every disk overdue, and then retire them all.
 fn is_overdue(disk: Disk, past: [DiskFailure], newest: Date) -> Bool {
-  days_until_overdue <= time.days_between(disk.life.latest().day, newest) <= days_until_retired
+  time.days_between(disk.life.latest().day, newest) >= days_until_overdue
+    and not is_retired(disk, newest)
     and forecast.standing(disk, past) is not :gone
+}
+
+fn is_retired(disk: Disk, newest: Date) -> Bool {
+  time.days_between(disk.life.latest().day, newest) > days_until_retired
 }
 
 fn collector_warning(newest: Date) -> LogLine { "no readings since {newest}: check the collector" }

@@ -57,6 +57,15 @@ test "a disk that was read after its failure, or that replaced a failed one, can
     == ["a has not been read since 2020-01-07"]
 }
 
+test "a disk that started again is named until it has its week, or is retired" {
+  (last, newest, count) = each((7, 10, 1), (8, 10, 0), (2, 32, 1), (2, 33, 0))
+  var history =
+    history_of([(1, counters_of(900))] + List.filled_by(last - 1, i => (i + 2, counters_of(i))))
+  history.record(CounterFile { day: day(newest), disks: Map.of_pairs([("b", counters_of(0))]) })
+  expect warned(history, []).count(line => line.starts_with("a started again on 2020-01-02,"))
+    == count
+}
+
 test "a line break in a disk's name can't start a warning of its own" {
   expect warned(shop([("a\nb", 1, 7), ("c", 1, 10)]), [])
     == [`a\x0ab has not been read since 2020-01-07`]
