@@ -1254,3 +1254,30 @@ test "a disk that a bad reading takes off the list is named, even if there's no 
     expect replayed.exit_code == 0 and replayed.stderr == ""
   })
 }
+
+test "a failure that's dated days after its name's last reading is questioned, and still believed"
+    with scenarios {
+  late = `diskwear: "sn7" is listed as failing on 2025-03-14, but was last read on 2025-03-10: `
+    + "check the date\n"
+
+  with_five_disks(() => {
+    write_file("failures.csv", "date,disk\n2025-03-14,sn7\n2025-03-13,bay\n")
+    stdout = """
+      DISK   PROBABILITY  LAST READ
+      aging       0.1759  2025-03-16
+      sound       0.0004  2025-03-16
+
+      """
+    expect diskwear("predict --failures failures.csv --threshold 0 --within 5")
+      == CommandResult { stdout, stderr: late + worn_is_waiting }
+
+    tallies = """
+      THRESHOLD  CAUGHT  MISSED  FALSE ALARMS  UNDECIDED  DAYS OF WARNING
+         0.1000       1       0             0          2                1
+         0.9000       0       1             0          0                -
+
+      """
+    expect replay_from("2025-03-13", "--threshold 0.1 --threshold 0.9")
+      == CommandResult { stdout: tallies, stderr: late }
+  })
+}
