@@ -165,6 +165,11 @@ fn replay(history_path: Path, options: Replay) {
       }
   }
 
+  // It warns about the list of failures before it tries to train.
+  claim before nights.replay(history, past, _, _) {
+    any warn(given) returned _ { given == report.failure_warnings(history, past) }
+  }
+
   // All that it prints is the one table, for the operator's thresholds.
   claim if succeeds {
     any nights.replay returned tracks {

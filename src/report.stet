@@ -157,7 +157,9 @@ pub fn warnings(history: History, past: [DiskFailure], today_in_utc: Date) -> Li
     }
   }
 
-  // Nor does a disk start again unnamed, unless it's retired or the one before it has failed.
+  claim every line in failure_warnings(history, past) { result.has(line) }
+
+  // No disk starts again unnamed, unless it's retired or the one before it has failed.
   claim if history.newest_day() is some(newest) {
     every disk in history.disks() {
       if forecast.standing(disk, past) is :waiting
@@ -258,10 +260,29 @@ fn restart_warning(disk: Disk) -> LogLine {
 }
 
 pub fn failure_warnings(history: History, past: [DiskFailure]) -> List<LogLine> {
+  // No failure is believed in silence unless its name was read shortly before it.
+  claim every failure in past {
+    if doubt_about(failure, history) is some(doubt) {
+      result.has(doubt)
+    } else {
+      was_read_shortly_before(failure, history)
+    }
+  }
+
   past.filter_map(failure => doubt_about(failure, history))
 }
 
+// At most two nights' files came between some reading and the failure.
+spec fn was_read_shortly_before(failure: DiskFailure, history: History) -> Bool {
+  any reading in history.readings_of(failure.disk) {
+    reading.day < failure.date
+      and history.days.keys().count(day => reading.day < day < failure.date) <= 2
+  }
+}
+
 fn doubt_about(failure: DiskFailure, history: History) -> LogLine? {
+  claim result is not none or was_read_shortly_before(failure, history)
+
   lives = history.lives_of(failure.disk)
   owner = failures.find_owner(failure, lives)
     else return "{failure.disk} has no readings before its failure on {failure.date}"
