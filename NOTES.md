@@ -61,8 +61,10 @@ None.
   that's printed is the one that decides.
 - Disks with the same probability are listed in order of name.
 - When no disk is listed, standard output is empty.
-- `predict` warns of how many disks are waiting for their week, and of each failure that has no
-  readings before it, or whose disk has seven or more readings after it.
+- `predict` warns of how many disks are waiting for their week. In the list's order, it warns of
+  each failure that has no readings before it, or else whose disk has seven or more readings after
+  it, or else whose name is missing from the last three files before its day. A reading on the day
+  of the failure doesn't close that gap.
 - The collector's warning comes first, then those of disks that haven't been read, of failures and
   of disks that started again, and last the count of waiting disks. If `predict` can't read the
   history or the list of failures, it gives that error and no warnings.

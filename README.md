@@ -128,6 +128,11 @@ readings after the date.
     date,disk
     2025-11-18,host9/bay7
 
+A late date spoils the model even if the replacement has a name of its own. So `predict` and
+`replay` warn if the history has files for three or more days between a failure and that name's last
+reading before it, as in `"sn7" is listed as failing on 2025-12-23, but was last read on 2025-12-08:
+check the date`. The date is still taken at its word.
+
 ## What's proved, and what isn't
 ### Proved
 **Adding files**
@@ -181,6 +186,10 @@ readings after the date.
   over 30 days behind. So a name that has seven readings, isn't retired and isn't on the list of
   failures always gets a prediction or that warning, if `predict` succeeds.
 
+**Late failures**
+- Before they train, `predict` and `replay` warn of each failure whose name has no reading before
+  its day, or is missing from the last three files before it.
+
 **Replays**
 - The model is trained once, as for `predict`, on the readings and failures dated on or before
   `--from`. `replay` fails if there's no night from then on, or no failure or no survivor to learn
@@ -220,7 +229,8 @@ very number that was compared with the threshold.
 
 Of the warnings above, it's only proved that they're given. Their order and what they say, including
 their names, dates and numbers, are only tested, as is that none is repeated or a false alarm. So
-are the warnings about failures, the count of waiting disks, and which warnings `replay` gives.
+are the warning of a disk that lasts a week after its failure, the count of waiting disks, and that
+`replay` gives no warnings but those about failures.
 
 All of the Python is only tested too, against a plain fit that's written in Stet. The model has only
 been tried on made-up disks, and its probabilities are only as good as the failures that it has seen.

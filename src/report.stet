@@ -18,6 +18,9 @@ const days_until_overdue = 3
 // A disk that hasn't been read for longer than this is taken to be retired.
 const days_until_retired = 30
 
+// A failure's date is questioned if its disk was missing from this many files just before it.
+const files_until_doubted = 3
+
 // Shows how much history each disk has, since it was last replaced.
 pub fn disks(history: History) -> Text {
   var rows: List<List<Text>> = [["DISK", "DAYS", "FIRST READ", "LAST READ"]]
@@ -287,12 +290,24 @@ fn doubt_about(failure: DiskFailure, history: History) -> LogLine? {
   owner = failures.find_owner(failure, lives)
     else return "{failure.disk} has no readings before its failure on {failure.date}"
 
+  life = lives[owner]
+  listed: LogLine = "{failure.disk} is listed as failing on {failure.date}"
+
   // A failed disk may stay in its bay for a few days. If it seems to last a week, the date is
   // probably late, and this is its replacement. Or else a used spare has been taken for it.
-  life = lives[owner]
-  if life.readings.count(reading => reading.day > failure.date) < week.days { return none }
+  if life.readings.count(reading => reading.day > failure.date) >= week.days {
+    blamed: LogLine = "the disk that was first read on {life.first().day}"
+    return "{listed}, but {blamed} has a week of readings after that: check the date"
+  }
 
-  listed: LogLine = "{failure.disk} is listed as failing on {failure.date}"
-  blamed: LogLine = "the disk that was first read on {life.first().day}"
-  "{listed}, but {blamed} has a week of readings after that: check the date"
+  // If its replacement has another name, a late date only shows as a gap before the failure. That's
+  // measured in files and not in days, since a collector's outage says nothing about the disk.
+  last = life.readings.last_where(reading => reading.day < failure.date)
+    else panic("a failure belongs to a disk that was read before it")
+  prove history.readings_of(failure.disk).has(last)
+  if history.days.keys().count(day => last.day < day < failure.date) >= files_until_doubted {
+    return "{listed}, but was last read on {last.day}: check the date"
+  }
+
+  none
 }

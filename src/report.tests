@@ -77,6 +77,23 @@ test "a failed disk may be read on six more days without a warning" {
   expect warned(history, [("a", 3)]).size == 1
 }
 
+test "a failure gets one warning at most, in the list's order" {
+  var history = shop([("a", 1, 2), ("b", 1, 1)])
+  for number in 11..=17 {
+    history.record(CounterFile { day: day(number), disks: Map.of_pairs([("a", counters_of(0))]) })
+  }
+
+  // A reading on the day of a failure, or after it, doesn't close the gap before it.
+  doubts = warned(history, [("a", 11), ("c", 9), ("a", 10), ("b", 4), ("b", 5)])
+  expect doubts == [
+    `"a" is listed as failing on 2020-01-11, but was last read on 2020-01-02: check the date`,
+    `"c" has no readings before its failure on 2020-01-09`,
+    `"a" is listed as failing on 2020-01-10, but the disk that was first read on 2020-01-01 has `
+      + "a week of readings after that: check the date",
+    `"b" is listed as failing on 2020-01-05, but was last read on 2020-01-01: check the date`,
+  ]
+}
+
 type Days = Int where 0 <= it <= 40
 
 // A disk at 50 degrees fails after its last reading. Its replacement runs at 30, and may be a used
