@@ -1281,3 +1281,13 @@ test "a failure that's dated days after its name's last reading is questioned, a
       == CommandResult { stdout: tallies, stderr: late }
   })
 }
+
+test "a second list of failures or threshold doesn't replace predict's first" with scenarios {
+  (option, value) = each(("--failures", "late.csv"), ("--threshold", "0.99"))
+  with_five_disks(() => {
+    write_file("late.csv", "date,disk\n2025-03-14,sn7\n2025-03-13,bay\n")
+    result = diskwear("predict --failures failures.csv --threshold 0 --within 5 {option} {value}")
+    expect result.exit_code == 2 and result.stdout == ""
+    expect result.stderr.contains("{option} was given twice")
+  })
+}
