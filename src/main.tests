@@ -1291,3 +1291,40 @@ test "a second list of failures or threshold doesn't replace predict's first" wi
     expect result.stderr.contains("{option} was given twice")
   })
 }
+
+// The options come from the help, so that one that's added later is tried too.
+test "no option that takes a value may be given twice, but for replay's thresholds" with scenarios {
+  command = each(
+    "add first.csv",
+    "disks",
+    "predict --failures failures.csv --threshold 0 --within 5",
+    "replay --failures failures.csv --from 2025-03-13 --threshold 0 --within 5",
+  )
+
+  with_five_disks(() => {
+    words = "--history history {command}".words().map(word => Text(word))
+    for line in run_command("{words[2]} --help").stdout.lines() {
+      [option, placeholder, ..] = line.words().list() else continue
+      if not option.starts_with("--") or placeholder != placeholder.upper_ascii() { continue }
+
+      value = words[(words.find(option) else panic("add {option} to the command")) + 1]
+      for again in [Text("{option} {value}"), "{option}={value}"] {
+        result = diskwear("{command} {again}")
+        if words[2] == "replay" and option == "--threshold" {
+          expect result == diskwear(command) and result.exit_code == 0
+        } else {
+          expect result.exit_code == 2 and result.stdout == ""
+          expect result.stderr.contains("{option} was given twice")
+        }
+      }
+    }
+  })
+}
+
+test "a flag may be given twice, since it has no value to lose" with scenarios {
+  with_five_disks(() => {
+    once = replay_from("2025-03-13", "--threshold 0.1 --by-disk")
+    expect once.exit_code == 0 and once.stdout.starts_with("DISK ")
+    expect replay_from("2025-03-13", "--by-disk --threshold 0.1 --by-disk") == once
+  })
+}
