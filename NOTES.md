@@ -27,6 +27,7 @@ None.
 15. A history that an earlier release saved still opens, and gives the same answers.
 16. `predict` names every disk that's waiting because it started again with no failure listed,
     unless it's retired, even when it can't train.
+17. No option's value is silently ignored.
 
 ## Other rules
 - The seven days needn't be in a row. The model sees a disk's last seven readings.

@@ -76,7 +76,8 @@ WARNING is the median for the caught disks, or the lower of the two middle value
 | `replay --failures FILE --from DATE --threshold P...` | Replays the nights from DATE on, as above. Repeat `--threshold` for each one to try, from 0 to 1 with at most four decimal places. It takes `--within DAYS` too, and `--by-disk` with one threshold. It fails if DATE is after the newest day, or if it can't train on what was known then. |
 
 Each needs `--history FILE`. The exit code is 0 whether or not disks are listed, 1 for a failure and
-2 for a wrong command line. Warnings and errors go to standard error.
+2 for a wrong command line. That includes giving an option that takes a value twice, even with the
+same value, except for `replay`'s `--threshold`. Warnings and errors go to standard error.
 
 **A night's disks all belong in one file,** since a second file replaces the whole day. For each file
 that lacks disks which its day had just before, from the history or from an earlier argument, `add`

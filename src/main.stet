@@ -212,7 +212,7 @@ fn run(options: Options) {
 }
 
 fn main() -> u8 {
-  options = cli.read<Options>("diskwear") catch e { return cli.report(e) }
+  options = cli.read<Options>("diskwear", reject_repeats: true) catch e { return cli.report(e) }
   run(options) catch e { return io.report(1, "diskwear: {e}") }
   0
 }
