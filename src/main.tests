@@ -1328,3 +1328,36 @@ test "a flag may be given twice, since it has no value to lose" with scenarios {
     expect replay_from("2025-03-13", "--by-disk --threshold 0.1 --by-disk") == once
   })
 }
+
+test "a counter file may repeat a column that's ignored" with scenarios {
+  with_tool(() => {
+    write_file(
+      "extra.csv",
+      "{header.trim()},Unknown_Attribute,Unknown_Attribute\n"
+        + "2025-01-01,a,0,0,24,30,1,2\n\n2025-01-01,b,0,0,48,31,3,4\n",
+    )
+    expect diskwear("add extra.csv") == CommandResult {}
+
+    stdout = """
+      DISK  DAYS  FIRST READ  LAST READ
+      a        1  2025-01-01  2025-01-01
+      b        1  2025-01-01  2025-01-01
+
+      """
+    expect diskwear("disks") == CommandResult { stdout }
+  })
+}
+
+test "a list of failures may repeat a column that's ignored, and have an empty row" with scenarios {
+  with_five_disks(() => {
+    write_file("failures.csv", "date,disk\n2025-03-14,sn7\n2025-03-13,bay\n")
+    plain = replay_from("2025-03-13", "--threshold 0.1 --threshold 0.9")
+    expect plain.exit_code == 0
+
+    write_file(
+      "failures.csv",
+      "date,disk,note,note\n2025-03-14,sn7,sent back,paid\n2025-03-13,bay,sent back,paid\n,,,\n",
+    )
+    expect replay_from("2025-03-13", "--threshold 0.1 --threshold 0.9") == plain
+  })
+}
