@@ -1,4 +1,4 @@
-import ./samples { counters_of, day, header }
+import ./samples { Extra, counters_of, day, header, with_extras }
 
 fn parse_rows(rows: Str) -> CounterFile { parse("{header}{rows}", day(10)) }
 
@@ -83,4 +83,11 @@ test "a whole file that isn't UTF-8 is refused for that" {
     concat([header, "2020-01-03,caf", [0xe9], ",0,0,1,30\n"]),
     day(10),
   ) fails Problem.not_utf8
+}
+
+test "more columns change nothing, unless they repeat one that's used" (extras: List<Extra>) {
+  rows: List<Str> = [header.trim(), "2020-01-03,a,1,2,300,41", "2020-01-03,b,0,,7,"]
+  ignored = extras.filter(extra => extra.name is not :temperature | :padded_disk)
+  expect parse(with_extras(rows, ignored), day(10)) == parse(with_extras(rows, []), day(10))
+  if ignored != extras { expect parse(with_extras(rows, extras), day(10)) fails }
 }

@@ -1,4 +1,4 @@
-import ./samples { day }
+import ./samples { Extra, day, with_extras }
 
 test "the list has a date and a disk in each row, and may be empty" {
   expect parse("disk,date,note\nsda, 2020-01-03,clicking\n", day(10))
@@ -17,4 +17,11 @@ test "a failure in the future is refused" {
     day(10),
   ) fails counters.Problem.future_day(_)
   expect parse("date,disk\n2200-01-03,sda\n", day(10)) fails counters.Problem.future_day(_)
+}
+
+test "more columns change nothing, unless they repeat one that's used" (extras: List<Extra>) {
+  rows: List<Str> = ["date,disk", "2020-01-03,a", "2020-01-02,b"]
+  ignored = extras.filter(extra => extra.name is not :padded_disk)
+  expect parse(with_extras(rows, ignored), day(10)) == parse(with_extras(rows, []), day(10))
+  if ignored != extras { expect parse(with_extras(rows, extras), day(10)) fails }
 }

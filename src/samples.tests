@@ -1,4 +1,5 @@
 // Values that several modules' tests share.
+import csv
 import time { Date }
 import ./counters { Count, CounterFile, Counters, DiskName }
 import ./failures { DiskFailure }
@@ -102,4 +103,37 @@ pub fn history_from(files: [CounterFile]) -> History {
   var history = History()
   for file in reverse files { history.record(file) }
   history
+}
+
+// A generated column, to put among those of a file.
+pub data Extra { name: ExtraName, place: u8, cell: Text }
+
+// There are few names, so that they're often repeated, and some are close to those that are used.
+pub table ExtraName | heading: Str {
+  note              | "note"
+  padded_note       | " note\t"
+  numbered_note     | "note (column 1)"
+  empty             | ""
+  space             | " "
+  quoted            | "a \"b\",\nc"
+  capital           | "Disk"
+  broken            | "disk\n"
+  temperature       | "temperature"
+  padded_disk       | "\tdisk "
+}
+
+// Returns the rows as CSV, with those columns put in. The first row is the heading.
+pub fn with_extras(rows: [Str], extras: [Extra]) -> Text {
+  var writer = csv.Writer.for_programs(',')
+  for at, row in rows {
+    var cells = row.split(',').map(cell => Text(cell))
+    for extra in extras {
+      cell: Text = if at == 0 { extra.name.heading } else { extra.cell }
+      cells.insert(extra.place % (cells.size + 1), cell)
+    }
+
+    writer.write_row(cells)
+  }
+
+  writer.take_text()
 }
