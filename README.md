@@ -101,7 +101,8 @@ order of name, just before the count of waiting disks, and even if it can't trai
 file for that day, or list the failure.
 
 ## Files
-Both are CSV with a heading. Columns may be in any order, and other columns are ignored.
+Both are CSV with a heading. Columns may be in any order, and other columns are ignored, even if
+they share a name. A repeat of a column that's used makes the file bad.
 
 A **counter file** has one day's readings, a row for each disk. The numbers are whole, and the
 temperature is in °C. A disk's name can be anything that stays the same, such as its bay.

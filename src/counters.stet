@@ -1,6 +1,7 @@
 // Reads the file of health counters that the collector writes each night.
 import csv
 import time { Date }
+import ./columns
 
 // Whatever the collector calls a disk, such as its bay or its serial number.
 pub type DiskName = Text where not it.is_empty(), "can't be blank"
@@ -83,7 +84,8 @@ pub fn parse(contents: [u8], today_in_utc: Date) -> CounterFile {
 }
 
 fn parse_text(text: Str, today_in_utc: Date) -> CounterFile {
-  claim csv.decode<Row> failed _
+  claim columns.tell_apart failed _
+    or csv.decode<Row> failed _
     or refuse_tabs_as_blanks failed _
     or any csv.decode<Row> returned rows {
       if is_valid(rows, today_in_utc) {
@@ -93,8 +95,9 @@ fn parse_text(text: Str, today_in_utc: Date) -> CounterFile {
       }
     }
 
-  rows = csv.decode<Row>(text, ',', csv.RecordOptions { trim_cells: true })
-  if text.has('\t') { refuse_tabs_as_blanks(text) }
+  readable = columns.tell_apart(text, csv.column_names<Row>())
+  rows = csv.decode<Row>(readable, ',', csv.RecordOptions { trim_cells: true })
+  if readable.has('\t') { refuse_tabs_as_blanks(readable) }
   from_rows(rows, today_in_utc)
 }
 

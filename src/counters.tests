@@ -91,3 +91,18 @@ test "more columns change nothing, unless they repeat one that's used" (extras: 
   expect parse(with_extras(rows, ignored), day(10)) == parse(with_extras(rows, []), day(10))
   if ignored != extras { expect parse(with_extras(rows, extras), day(10)) fails }
 }
+
+test "a file that repeats an ignored column is still refused for its own faults, by line" {
+  heading = "\u{feff}\n\"x\ny\",{header.trim()},\"x\ny\""
+  expect parse("{heading}\n,2020-01-03,a,0,0,1,30,\n", day(10)).disks.size == 1
+  expect parse("{heading}\n,2020-01-03,a,0,\t,1,30,\n", day(10)) fails Problem.tab_for_number(5)
+  expect parse("{heading}\n,2020-01-03,a,0,0,1,30,\"\n", day(10)) fails csv.ParseError {
+    kind: :unclosed_quote,
+    line: 5,
+  }
+
+  expect parse("{heading},disk\n,2020-01-03,a,0,0,1,30,,a\n", day(10)) fails csv.ParseError {
+    kind: :duplicate_column,
+    line: 2,
+  }
+}
