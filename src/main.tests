@@ -1361,3 +1361,16 @@ test "a list of failures may repeat a column that's ignored, and have an empty r
     expect replay_from("2025-03-13", "--threshold 0.1 --threshold 0.9") == plain
   })
 }
+
+test "a counter file with a row of empty cells is refused" with scenarios {
+  row = each(",,,,,", `"","","","","",""`)
+  with_tool(() => {
+    expect diskwear("add first.csv") == CommandResult {}
+    saved = read_file_bytes("history")
+    write_file("good.csv", "{header}2025-01-02,a,0,0,48,30\n")
+    write_file("hollow.csv", "{header}2025-01-03,a,0,0,72,30\n{row}\n")
+    expect diskwear("add good.csv hollow.csv")
+      == failure(`"hollow.csv": it has a row with every cell blank, on line 3`)
+    expect read_file_bytes("history") == saved
+  })
+}
