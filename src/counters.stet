@@ -95,6 +95,12 @@ fn parse_text(text: Str, today_in_utc: Date) -> CounterFile {
       }
     }
 
+  // Every row below the heading becomes a reading. An empty line isn't a row.
+  claim if succeeds {
+    last columns.tell_apart returned whole
+      and result.disks.size == csv.table_of(csv.without_bom(whole.bytes, true), ',').size - 1
+  }
+
   readable = columns.tell_apart(text, csv.column_names<Row>())
   rows = csv.decode<Row>(readable, ',', csv.RecordOptions { trim_cells: true })
   if readable.has('\t') { refuse_tabs_as_blanks(readable) }

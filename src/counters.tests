@@ -106,3 +106,34 @@ test "a file that repeats an ignored column is still refused for its own faults,
     line: 2,
   }
 }
+
+// A generated line, which has a disk's reading, nothing at all, or only blank cells.
+type Line = reading | empty | blanks([Blank; 6])
+
+table Blank | cell: Str {
+  bare      | ""
+  quoted    | `""`
+  space     | " "
+}
+
+test "each line that isn't empty becomes a reading, or the file is refused" (
+  lines: List<Line>,
+  is_crlf: Bool,
+) {
+  var rows = "2020-01-03,first,0,0,1,30\n"
+  for at, line in lines {
+    match line {
+      :reading => rows.add("2020-01-03,disk{at},0,,1,")
+      :empty => {}
+      :blanks(cells) => rows.add(cells.map(blank => blank.cell).join(","))
+    }
+
+    rows.add(if is_crlf { "\r\n" } else { "\n" })
+  }
+
+  if lines.any(line => line is :blanks(_)) {
+    expect parse_rows(rows) fails
+  } else {
+    expect parse_rows(rows).disks.size == 1 + lines.count(line => line is :reading)
+  }
+}
