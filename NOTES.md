@@ -28,6 +28,7 @@ None.
 16. `predict` names every disk that's waiting because it started again with no failure listed,
     unless it's retired, even when it can't train.
 17. No option's value is silently ignored.
+18. Every row of an accepted counter file becomes a reading.
 
 ## Other rules
 - The seven days needn't be in a row. The model sees a disk's last seven readings.
@@ -48,8 +49,8 @@ None.
   own. The model learns nothing from that spare, even if it fails, and from its seventh reading
   `predict` warns of it on every run.
 - A counter file is bad if it has no rows, two dates, the same disk twice, an invalid cell, or a
-  blank date, disk, `reallocated_sectors` or `power_on_hours`. One with no final line break, even an
-  empty one, is refused for that, whatever else is wrong.
+  blank date, disk, `reallocated_sectors` or `power_on_hours`, even in a row that's all blank. One
+  with no final line break, even an empty one, is refused for that, whatever else is wrong.
 - A date in either kind of file may be at most one day after today in UTC.
 - Past failures come only from the operator's list. There's no built-in model, so without a failure
   and a survivor to learn from, `predict` fails and says so, even for a disk that has its week.

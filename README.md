@@ -115,17 +115,17 @@ It has to end with a line break, LF or CRLF, or it's refused as one that may hav
 
 `pending_sectors` and `temperature` may be **blank**, which means empty or only spaces. The row still
 counts as a reading. A blank in the other four columns, a missing cell or text such as `n/a` makes
-the file bad.
+the file bad. So does a row with every cell blank, though an empty line is skipped.
 - A blank stands for the disk's latest value in that column on an earlier day, however long ago.
 - If there's none, blank pending sectors stand for 0, and a blank temperature for 35.
 - **Nothing is carried across a replacement,** so a new disk never takes on the old one's values.
 - That goes by the days, and not by when the files were added. Adding or correcting an earlier day
   changes what the later blanks stand for.
 
-The **list of failures** is yours to keep, and needn't end with a line break. Give the day that the
-disk failed, which mustn't be after its replacement's first reading. A later date blames the
-replacement, and spoils the model. `predict` warns of that once the replacement has a week of
-readings after the date.
+The **list of failures** is yours to keep. It needn't end with a line break, and a row of empty cells
+is skipped. Give the day that the disk failed, which mustn't be after its replacement's first
+reading. A later date blames the replacement, and spoils the model. `predict` warns of that once the
+replacement has a week of readings after the date.
 
     date,disk
     2025-11-18,host9/bay7
@@ -141,6 +141,7 @@ check the date`. The date is still taken at its word.
 - A counter file that doesn't end with a line break is refused.
 - Otherwise, if its cells are all valid, it's accepted exactly when it has a row, one date, no disk
   twice, and no date after tomorrow. Each row becomes its own disk's reading.
+- An accepted counter file gives as many readings as it has rows below its heading.
 - `add` saves nothing until it has read every file, and then saves them all in one update. Each day
   is left with exactly the readings of the last file for it, and no other day changes.
 - When a file replaces a day, every disk that loses its reading is counted.
@@ -206,8 +207,10 @@ check the date`. The date is still taken at its word.
   their median warning. Putting the totals, or the disks of `--by-disk`, into rows is only tested.
 
 ### Where the proofs stop
-- They begin once a file has been read as CSV. That no row is lost in that reading isn't proved.
-  That a cut just after a line break in a quoted cell is refused is only tested.
+- Apart from that count of a counter file's rows, they begin once a file has been read as CSV. If a
+  heading repeats a name, its ignored columns are renamed before the count, and that this changes no
+  row is only tested. So is that no failure is lost in reading the list, and that a cut just after a
+  line break in a quoted cell is refused.
 - They only know of a replacement by its counters. A used disk whose reallocated sectors and hours
   are both at least those of the old one is taken for the same disk, even if the old one's failure
   is listed. So it doesn't wait a week, it's judged at first by the old one's readings, and its

@@ -42,6 +42,7 @@ Row is csv.Csv
 pub type Problem =
   | cut_short
   | not_utf8
+  | blank_row(line: Size)
   | tab_for_number(line: Size)
   | no_readings
   | mixed_days(Date, Date)
@@ -53,6 +54,7 @@ pub Problem is Shown {
     match self {
       :cut_short => "it doesn't end with a line break, so it may have been cut short"
       :not_utf8 => "it isn't UTF-8 text"
+      :blank_row(line) => "it has a row with every cell blank, on line {line}"
       :tab_for_number(line) => "it has a tab in place of a number, on line {line}"
       :no_readings => "it has no readings"
       :mixed_days(one, other) => "it has readings for both {one} and {other}"
@@ -86,7 +88,7 @@ pub fn parse(contents: [u8], today_in_utc: Date) -> CounterFile {
 fn parse_text(text: Str, today_in_utc: Date) -> CounterFile {
   claim columns.tell_apart failed _
     or csv.decode<Row> failed _
-    or refuse_tabs_as_blanks failed _
+    or refuse_bad_blanks failed _
     or any csv.decode<Row> returned rows {
       if is_valid(rows, today_in_utc) {
         succeeds and result == from_rows(rows, today_in_utc)
@@ -103,17 +105,29 @@ fn parse_text(text: Str, today_in_utc: Date) -> CounterFile {
 
   readable = columns.tell_apart(text, csv.column_names<Row>())
   rows = csv.decode<Row>(readable, ',', csv.RecordOptions { trim_cells: true })
-  if readable.has('\t') { refuse_tabs_as_blanks(readable) }
+  refuse_bad_blanks(readable)
   from_rows(rows, today_in_utc)
 }
 
-// Only spaces make a cell blank, but `trim_cells` takes off tabs too.
-fn refuse_tabs_as_blanks(text: Str) {
+// Refuses what `csv.decode` lets through. It skips a row of empty cells, and its `trim_cells` takes
+// off tabs, though only spaces make a cell blank.
+fn refuse_bad_blanks(text: Str) {
+  spec whole = csv.without_bom(text.bytes, true)
+  spec body = csv.after_records(whole, ',', false, 1)
+  claim if succeeds {
+    csv.filled_rows(body, ',') >= csv.table_of(whole, ',').size - 1
+  }
+
   var reader = csv.named_reader(text, ',')
   while reader.next() {
+    invariant reader.separator_byte() == ',' and not reader.is_exact()
+    invariant csv.filled_rows(body, ',') - csv.filled_rows(reader.remaining(), ',')
+      >= csv.table_of(whole, ',').size - 1 - csv.table_of(reader.remaining(), ',').size
+
+    if reader.row.all(cell => cell.is_empty()) { fail Problem.blank_row(reader.line) }
     for at, cell in reader.row {
-      may_be_blank = reader.names[at].trim() is "pending_sectors" | "temperature"
-      if may_be_blank and cell.is_blank() and cell.has('\t') {
+      is_tab = cell.has('\t') and cell.is_blank()
+      if is_tab and reader.names[at].trim() is "pending_sectors" | "temperature" {
         fail Problem.tab_for_number(reader.line)
       }
     }

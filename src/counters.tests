@@ -69,7 +69,7 @@ test "a tab isn't a blank" {
 }
 
 test "a tab may be around a number, or in another column" {
-  text = "note,{header}\t,2020-01-03,a,0,\t2,1, \n,,,,,,\n"
+  text = "note,{header}\t,2020-01-03,a,0,\t2,1, \n"
   expect parse(text, day(10)) == parse_rows("2020-01-03,a,0,2,1,\n")
 }
 

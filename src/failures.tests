@@ -10,6 +10,11 @@ test "the list is typed by hand, so it needn't end with a line break" {
   expect parse("date,disk\n2020-01-03,sda", day(10)) == [DiskFailure { date: day(3), disk: "sda" }]
 }
 
+test "a row of empty cells is skipped, since spreadsheets write those" {
+  expect parse("date,disk\n,\n2020-01-03,sda\n\"\",\"\"\n", day(10))
+    == [DiskFailure { date: day(3), disk: "sda" }]
+}
+
 test "a failure in the future is refused" {
   expect parse("date,disk\n2020-01-11,sda\n", day(10)).size == 1
   expect parse(
