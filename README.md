@@ -122,8 +122,8 @@ the file bad. So does a row with every cell blank, though an empty line is skipp
 - That goes by the days, and not by when the files were added. Adding or correcting an earlier day
   changes what the later blanks stand for.
 
-The **list of failures** is yours to keep. It needn't end with a line break, and a row of empty cells
-is skipped. Give the day that the disk failed, which mustn't be after its replacement's first
+The **list of failures** is yours to keep. It needn't end with a line break, and a row of empty
+cells is skipped. Give the day that the disk failed, which mustn't be after its replacement's first
 reading. A later date blames the replacement, and spoils the model. `predict` warns of that once the
 replacement has a week of readings after the date.
 
@@ -134,6 +134,23 @@ A late date spoils the model even if the replacement has a name of its own. So `
 `replay` warn if the history has files for three or more days between a failure and that name's last
 reading before it, as in `"sn7" is listed as failing on 2025-12-23, but was last read on 2025-12-08:
 check the date`. The date is still taken at its word.
+
+## Limits
+Nothing warns of these, unless it says so here.
+- **A failure listed for the wrong disk** is believed. It misleads the model, and hides that disk
+  until it's read after that date. There's only a warning if the date doesn't fit its readings.
+- **Frozen counters** look healthy. If a collector repeats old numbers under new dates, a disk
+  that's wearing out keeps a low probability.
+- **With too few failures to learn from,** a worn disk can rank below sound ones. One is enough for
+  `predict` to train, and it doesn't say how many it had.
+- **A retired disk stays listed,** by its last readings, until another takes its name. Listing it as
+  failed removes it, but teaches the model a failure that never happened.
+- **A disk that's lost in an outage of over 30 days** is taken to be retired by the time that the
+  collector is back, so it's never named as unread.
+- **A day can't be removed,** only replaced by another file for it. To take out one that was added
+  by mistake, restore the history, or build it again from the counter files.
+- **A stray quote can swallow rows,** in either kind of file. If a cell opens with one, all up to
+  the next quote is part of that cell, as happens with ditto marks in a column of notes.
 
 ## What's proved, and what isn't
 ### Proved
