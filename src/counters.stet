@@ -114,13 +114,14 @@ fn parse_text(text: Str, today_in_utc: Date) -> CounterFile {
 fn refuse_bad_blanks(text: Str) {
   spec whole = csv.without_bom(text.bytes, true)
   spec body = csv.after_records(whole, ',', false, 1)
+
+  // Every row below the heading has a cell that isn't empty, so none has been skipped.
   claim if succeeds {
     csv.filled_rows(body, ',') >= csv.table_of(whole, ',').size - 1
   }
 
   var reader = csv.named_reader(text, ',')
   while reader.next() {
-    invariant reader.separator_byte() == ',' and not reader.is_exact()
     invariant csv.filled_rows(body, ',') - csv.filled_rows(reader.remaining(), ',')
       >= csv.table_of(whole, ',').size - 1 - csv.table_of(reader.remaining(), ',').size
 

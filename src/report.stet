@@ -231,12 +231,11 @@ spec fn follows_no_failure(name: DiskName, lives: [Life], past: [DiskFailure]) -
   }
 }
 
+// A disk has all of its name's readings, unless another disk had that name before it.
 proof fn one_life_has_all(life: Life, readings: [Reading], lives: [Life]) {
   require is_current(life, readings), lives.flat_map(one => one.readings) == readings
 
   claim life.readings.size == readings.size or lives.size >= 2
-
-  if lives.size == 1 { prove readings == lives[0].readings }
 }
 
 // A disk is measured against the history's newest day and not today, so that a collector that stops
