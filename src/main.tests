@@ -8,6 +8,7 @@ import server/scenarios {
 import sim
 import time { Date }
 import ./counters { Count, CounterFile, Counters, DiskName }
+import ./failures { DiskFailure }
 import ./history { History }
 import ./history_file
 import ./samples { Shop, counters_of, day, header, history_from }
@@ -28,7 +29,8 @@ fn set_today(today: Date, time_of_day: Duration = 12h) {
 
 fn diskwear(arguments: Str) -> CommandResult { run_command("--history history {arguments}") }
 
-fn failure(message: Str) -> CommandResult {
+// What a command gives when it stops with this error.
+fn command_error(message: Str) -> CommandResult {
   CommandResult { exit_code: 1, stderr: "diskwear: {message}\n" }
 }
 
@@ -138,7 +140,7 @@ test "an add that can't save warns of nothing, and the next try does" with scena
   with_tool(() => {
     expect diskwear("add first.csv") == CommandResult {}
     set_disk_fault(:full)
-    expect diskwear("add corrected.csv") == failure(`"history": the disk is full`)
+    expect diskwear("add corrected.csv") == command_error(`"history": the disk is full`)
 
     set_disk_fault(:ok)
     expect diskwear("add corrected.csv")
@@ -187,7 +189,7 @@ test "a bad file leaves the history as it was, wherever it is among the good one
     expect diskwear("add first.csv") == CommandResult {}
     saved = read_file_bytes("history")
     write_file("bad.csv", "{header}{rows}")
-    expect diskwear("add {arguments}") == failure("\"bad.csv\": {problem}")
+    expect diskwear("add {arguments}") == command_error("\"bad.csv\": {problem}")
     expect read_file_bytes("history") == saved
   })
 }
@@ -205,7 +207,7 @@ test "a counter file that's cut short in its last number is refused" with scenar
         + "2025-03-03,c,32,0,5,143",
     )
 
-    expect diskwear("add good.csv cut.csv") == failure("\"cut.csv\": {cut_short}")
+    expect diskwear("add good.csv cut.csv") == command_error("\"cut.csv\": {cut_short}")
     expect read_file_bytes("history") == saved
   })
 }
@@ -234,7 +236,7 @@ test "a counter file that's cut in the middle of a row never changes the history
         expect read_file_bytes("history") == saved
 
         problem = if cut.ends_with("\n") { `"a quote isn't closed, on line 3"` } else { cut_short }
-        expect result == failure("\"cut.csv\": {problem}")
+        expect result == command_error("\"cut.csv\": {problem}")
       }
     }
 
@@ -251,7 +253,8 @@ test "a history that's cut short anywhere is refused, and never overwritten" wit
     for size in 0..whole.size {
       write_file("history", whole[..size])
       for command in ["disks", "add corrected.csv"] {
-        expect diskwear(command) == failure(`"history": it isn't a history file, or it's damaged`)
+        expect diskwear(command)
+          == command_error(`"history": it isn't a history file, or it's damaged`)
       }
 
       expect read_file_bytes("history") == whole[..size]
@@ -269,7 +272,8 @@ test "a history with a changed number is refused, and never overwritten" with sc
     saved[hours_at] = 32
     write_file("history", saved)
     for command in ["disks", "add corrected.csv"] {
-      expect diskwear(command) == failure(`"history": it isn't a history file, or it's damaged`)
+      expect diskwear(command)
+        == command_error(`"history": it isn't a history file, or it's damaged`)
     }
 
     expect read_file_bytes("history") == saved
@@ -294,7 +298,8 @@ test "a history that's damaged anywhere is refused" (damage: Damage) with scenar
 
       if damaged == whole { continue }
       write_file("history", damaged)
-      expect diskwear("disks") == failure(`"history": it isn't a history file, or it's damaged`)
+      expect diskwear("disks")
+        == command_error(`"history": it isn't a history file, or it's damaged`)
     }
   })
 }
@@ -318,7 +323,7 @@ test "a history from before there were checksums is kept, and gains one at the n
 }
 
 test "a history from before there were blanks keeps its values, even those of 0" {
-  // The last release saved this.
+  // This was saved by a release that had checksums, but no blanks.
   earlier = "6469736b77656172a7c6195b811b2462195647644161845a01c740f6b81aca08241818014162845a"
     + "01c740f6b81aca0000181800"
 
@@ -331,7 +336,7 @@ test "a history from before there were blanks keeps its values, even those of 0"
 
 test "disks shows each disk's history, which starts again if it's replaced" with scenarios {
   with_tool(() => {
-    expect diskwear("disks") == failure(`"history": no such file or folder`)
+    expect diskwear("disks") == command_error(`"history": no such file or folder`)
 
     write_file("third.csv", "{header}2020-01-03,a,5,0,72,30\n2020-01-03,b,0,0,3,30\n")
     expect diskwear("add third.csv first.csv second.csv") == CommandResult {}
@@ -349,10 +354,10 @@ test "if one file is bad, none is added" with scenarios {
   with_tool(() => {
     write_file("empty.csv", header)
     write_file("future.csv", "{header}2999-01-01,a,0,0,24,30\n")
-    expect diskwear("add first.csv empty.csv") == failure(`"empty.csv": it has no readings`)
+    expect diskwear("add first.csv empty.csv") == command_error(`"empty.csv": it has no readings`)
     expect diskwear("add first.csv future.csv")
-      == failure(`"future.csv": the date 2999-01-01 is in the future`)
-    expect diskwear("add first.csv x.csv") == failure(`"x.csv": no such file or folder`)
+      == command_error(`"future.csv": the date 2999-01-01 is in the future`)
+    expect diskwear("add first.csv x.csv") == command_error(`"x.csv": no such file or folder`)
     expect read_file_bytes("history") is none
   })
 }
@@ -362,7 +367,7 @@ test "a file that isn't a history is never overwritten" with scenarios {
   with_tool(() => {
     write_file("history", contents)
     expect diskwear("add first.csv")
-      == failure(`"history": it isn't a history file, or it's damaged`)
+      == command_error(`"history": it isn't a history file, or it's damaged`)
     expect read_file("history") == contents
   })
 }
@@ -403,14 +408,16 @@ fn predict_at(threshold: Str) -> CommandResult {
   diskwear("predict --failures failures.csv --within 3 --threshold {threshold}")
 }
 
-// Returns the first two cells of each row below the heading.
-fn cells(result: CommandResult) -> List<(Text, Text)> {
+// Returns the words of each row below a table's heading.
+fn rows_of(result: CommandResult) -> List<List<Text>> {
   expect result.exit_code == 0
   lines = result.stdout.lines()
-  lines[min(1, lines.size)..].map(line => {
-    words = line.words().list()
-    (Text(words[0]), Text(words[1]))
-  })
+  lines[min(1, lines.size)..].map(line => line.words().map(word => Text(word)))
+}
+
+fn write_failures(past: [DiskFailure]) {
+  rows = past.map(failure => "{failure.date},{failure.disk}\n")
+  write_file("failures.csv", "date,disk\n" + rows.join(""))
 }
 
 test "a worn disk is listed on its seventh day, and a warning covers the days before"
@@ -434,11 +441,12 @@ test "a worn disk is listed on its seventh day, and a warning covers the days be
 test "a disk is listed at the probability that's printed for it, and not above" with scenarios {
   with_tool(() => {
     add_shop(14)
-    all = cells(predict_at("0"))
-    expect all.map(row => row.0) == ["worn", "sound"]
-    for at, (_, probability) in all {
-      expect cells(predict_at(probability)) == all[..at + 1]
-      expect cells(predict_at("{probability}00001")) == all[..at]
+    all = rows_of(predict_at("0"))
+    expect all.map(row => row[0]) == ["worn", "sound"]
+    for at, row in all {
+      probability = row[1]
+      expect rows_of(predict_at(probability)) == all[..at + 1]
+      expect rows_of(predict_at("{probability}00001")) == all[..at]
     }
   })
 }
@@ -448,7 +456,7 @@ test "predict says why it can't train, and points out a failure that matches no 
   with_tool(() => {
     add_shop(14)
     write_file("failures.csv", "date,disk\n2020-01-10,daed\n")
-    expect predict_at("0.5") == failure(
+    expect predict_at("0.5") == command_error(
       "dead has not been read since 2020-01-09\n"
         + "diskwear: \"daed\" has no readings before its failure on 2020-01-10\n"
         + "diskwear: can't train: no listed failure came within 3 days of a week of readings"
@@ -481,7 +489,7 @@ test "a failure that's dated after the disk was replaced gets a warning" with sc
 test "soon is 30 days unless the operator says otherwise" with scenarios {
   with_tool(() => {
     add_shop(14)
-    expect diskwear("predict --failures failures.csv --threshold 0") == failure(
+    expect diskwear("predict --failures failures.csv --threshold 0") == command_error(
       "can't train: no disk is known to have lasted 30 days after its first week of readings"
     )
   })
@@ -490,11 +498,11 @@ test "soon is 30 days unless the operator says otherwise" with scenarios {
 test "a list of failures that can't be read isn't taken for an empty one" with scenarios {
   with_tool(() => {
     expect diskwear("add first.csv") == CommandResult {}
-    expect predict_at("0") == failure(`"failures.csv": no such file or folder`)
+    expect predict_at("0") == command_error(`"failures.csv": no such file or folder`)
 
     write_file("failures.csv", "date,disk\n2020-01-02,a\n2020-02-30,b\n")
     expect predict_at("0")
-      == failure(`"failures.csv": "date: must be a date, such as 2026-01-02, on line 3"`)
+      == command_error(`"failures.csv": "date: must be a date, such as 2026-01-02, on line 3"`)
   })
 }
 
@@ -504,12 +512,13 @@ test "by the clock, both kinds of file may be dated tomorrow but no later" with 
     too_late = time.date(Clock.now() + 48h)
     write_file("night.csv", "{header}{too_late},a,0,0,24,30\n")
     expect diskwear("add night.csv")
-      == failure("\"night.csv\": the date {too_late} is in the future")
+      == command_error("\"night.csv\": the date {too_late} is in the future")
     write_file("night.csv", "{header}{tomorrow},a,0,0,24,30\n")
     expect diskwear("add first.csv night.csv") == CommandResult {}
 
     write_file("failures.csv", "date,disk\n{too_late},a\n")
-    expect predict_at("0") == failure("\"failures.csv\": the date {too_late} is in the future")
+    expect predict_at("0")
+      == command_error("\"failures.csv\": the date {too_late} is in the future")
     write_file("failures.csv", "date,disk\n{tomorrow},a\n")
     expect predict_at("0")
       == CommandResult { stderr: "diskwear: disks still waiting for 7 days of readings: 1\n" }
@@ -622,7 +631,7 @@ test "warnings of blanks come after those of dropped readings, and only once it'
     write_file("one blank.csv", "note,{header},2020-01-01,a,0,,24,30\n")
     command = `add both.csv second.csv "one blank.csv" both.csv corrected.csv`
     set_disk_fault(:full)
-    expect diskwear(command) == failure(`"history": the disk is full`)
+    expect diskwear(command) == command_error(`"history": the disk is full`)
 
     set_disk_fault(:ok)
     stderr = drop_warning("one blank.csv", "2020-01-01", 1)
@@ -717,7 +726,8 @@ test "a row with blanks is a reading, but a file with any other gap is refused" 
     expect add_nights_with_blanks().exit_code == 0
     write_file("good.csv", "{header}2025-03-13,calm,0,,9312,30\n")
     write_file("bad.csv", "{header}2025-03-14,{row}\n")
-    expect diskwear("add good.csv bad.csv") == failure("\"bad.csv\": \"{problem}, on line 2\"")
+    expect diskwear("add good.csv bad.csv")
+      == command_error("\"bad.csv\": \"{problem}, on line 2\"")
 
     expected = """
       DISK   DAYS  FIRST READ  LAST READ
@@ -786,12 +796,12 @@ test "late, repeated and reset readings match a simple model" (changes: List<Nig
     }
 
     expect diskwear(command) == CommandResult { stderr: warnings }
-    shown = cells(diskwear("disks"))
-    predicted = cells(predict_at("0"))
+    shown = rows_of(diskwear("disks"))
+    predicted = rows_of(predict_at("0"))
     for (name, days) in [("a", days_kept(nights, n => n.a)), ("b", days_kept(nights, n => n.b))] {
       expected: List<Text> = if days.is_empty() { [] } else { ["{days.size}"] }
-      expect shown.filter(row => row.0 == name).map(row => row.1) == expected
-      expect predicted.count(row => row.0 == name) == if days.size >= 7 { 1 } else { 0 }
+      expect shown.filter(row => row[0] == name).map(row => row[1]) == expected
+      expect predicted.count(row => row[0] == name) == if days.size >= 7 { 1 } else { 0 }
     }
   })
 }
@@ -941,16 +951,17 @@ test "replay ignores a failure after the newest day, and warns of the whole list
 test "replay says why it has no nights or no model" with scenarios {
   with_march(() => {
     expect replay_from("2025-04-01", "--threshold 0.3")
-      == failure("no readings on or after 2025-04-01")
+      == command_error("no readings on or after 2025-04-01")
     expect replay_from("2025-03-31", "--threshold 0.3").exit_code == 0
     for date in ["2025-03-13", "2025-03-02", "2024-01-01"] {
       expect replay_from(date, "--threshold 0.3")
-        == failure("can't train: no listed failure came within 5 days of a week of readings")
+        == command_error("can't train: no listed failure came within 5 days of a week of readings")
     }
 
-    expect diskwear("replay --failures failures.csv --from 2025-03-16 --threshold 0.3") == failure(
-      "can't train: no disk is known to have lasted 30 days after its first week of readings"
-    )
+    expect diskwear("replay --failures failures.csv --from 2025-03-16 --threshold 0.3")
+      == command_error(
+        "can't train: no disk is known to have lasted 30 days after its first week of readings"
+      )
   })
 }
 
@@ -963,7 +974,7 @@ test "replay refuses bad files as predict does" with scenarios {
 
   with_tool(() => {
     expect replay_from("2020-01-01", "--threshold 0")
-      == failure(`"history": no such file or folder`)
+      == command_error(`"history": no such file or folder`)
     expect diskwear("add first.csv") == CommandResult {}
     expect replay_from("2020-01-01", "--threshold 0") == predict_at("0")
 
@@ -1035,7 +1046,7 @@ fn watch(shop: Shop, from: Date, threshold: F64) -> Map<(Text, Date), Watched> {
   watched
 }
 
-// Returns the rest of a disk's row, by the ticket's words, with a horizon of four days.
+// Returns the rest of a disk's row, by README.md's table of outcomes, with a horizon of four days.
 fn plain_outcome(disk: Watched, from: Date) -> Text? {
   if disk.failed.first() is some(failed) {
     if failed <= from { return none }
@@ -1055,11 +1066,6 @@ fn plain_outcome(disk: Watched, from: Date) -> Text? {
   }
 }
 
-fn rows_of(result: CommandResult) -> List<Text> {
-  expect result.exit_code == 0
-  result.stdout.lines()[1..].map(line => line.words().list().join(" "))
-}
-
 type FirstNight = Int where 11 <= it <= 20
 type Tenths = Int where 0 <= it <= 10
 
@@ -1074,8 +1080,7 @@ test "replay matches a plain one that lives through each day" (
   with_tool(() => {
     set_today(day(40))
     write_file("history", history_file.encode(history_from(shop.files())))
-    past = shop.past().map(row => "{row.date},{row.disk}\n")
-    write_file("failures.csv", "date,disk\n" + past.join(""))
+    write_failures(shop.past())
     result = diskwear(command)
     if shop.files().all(file => file.day < from) {
       expect result.exit_code == 1 and result.stderr.ends_with(": no readings on or after {from}\n")
@@ -1090,12 +1095,14 @@ test "replay matches a plain one that lives through each day" (
     rows = watched.keys()
       .sorted()
       .filter_map(key => Text("{key.0} {key.1} {try plain_outcome(watched[key], from)}"))
-    expect rows_of(diskwear("{command} --by-disk")) == rows
+    by_disk = diskwear("{command} --by-disk")
+    expect by_disk.stdout.starts_with("DISK ")
+    expect rows_of(by_disk).map(row => row.join(" ")) == rows
 
     counts = [" caught ", " missed ", " false alarm ", " undecided "].map(
       outcome => "{rows.count(row => row.contains(outcome))}"
     )
-    expect rows_of(result).map(row => Text(row.cut_last(' ').0))
+    expect rows_of(result).map(row => row[..row.size - 1].join(" "))
       == ["{threshold.to_fixed(4)} {counts.join(" ")}"]
   })
 }
@@ -1192,8 +1199,7 @@ test "blanks that are added in any order give the answers of their values, writt
   rng.shuffle(edit shuffled)
   with_tool(() => {
     set_today(day(40))
-    past = shop.past().map(row => "{row.date},{row.disk}\n")
-    write_file("failures.csv", "date,disk\n" + past.join(""))
+    write_failures(shop.past())
     expected = answers_from("written", written)
     expect expected[1].exit_code == 0
     expect answers_from("blank", shuffled) == expected
@@ -1370,7 +1376,7 @@ test "a counter file with a row of empty cells is refused" with scenarios {
     write_file("good.csv", "{header}2025-01-02,a,0,0,48,30\n")
     write_file("hollow.csv", "{header}2025-01-03,a,0,0,72,30\n{row}\n")
     expect diskwear("add good.csv hollow.csv")
-      == failure(`"hollow.csv": it has a row with every cell blank, on line 3`)
+      == command_error(`"hollow.csv": it has a row with every cell blank, on line 3`)
     expect read_file_bytes("history") == saved
   })
 }
