@@ -1,22 +1,11 @@
 import ./counters { CounterFile, Counters }
-import ./samples { counters_of, day }
+import ./samples { counters_of, day, dead_and_sound, dead_failure, history_from }
 
-const past: List<DiskFailure> = [DiskFailure { date: day(21), disk: "dead" }]
+const past: List<DiskFailure> = [dead_failure(21)]
 
-// "sound" runs for 40 days, and "dead" gains bad sectors until it fails on day 21.
+// "sound" runs for 40 days, and "dead" fails on day 21.
 fn shop() -> History {
-  var history = History()
-  for number in 1..=40 {
-    var disks = Map<DiskName, Counters>()
-    disks["sound"] = counters_of(24 * number)
-    if number <= 20 {
-      disks["dead"] = counters_of(24 * number, reallocated: number * number)
-    }
-
-    history.record(CounterFile { day: day(number), disks })
-  }
-
-  history
+  history_from(List.filled_by(40, i => dead_and_sound(i + 1, fails_on: 21)))
 }
 
 // Adds a reading of the disk "new" to the shop on each of these days.
@@ -68,8 +57,8 @@ test "a disk that's wearing out is likelier to fail than a sound one" {
 }
 
 test "a failed disk gets no prediction, unless it's read again afterward" {
-  expect predicted_disks(shop(), [DiskFailure { date: day(20), disk: "dead" }]) == ["sound"]
-  expect predicted_disks(shop(), [DiskFailure { date: day(19), disk: "dead" }]) == ["dead", "sound"]
+  expect predicted_disks(shop(), [dead_failure(20)]) == ["sound"]
+  expect predicted_disks(shop(), [dead_failure(19)]) == ["dead", "sound"]
 }
 
 test "the model needs a failure and a survivor, but only once a disk is ready" {

@@ -1,23 +1,17 @@
-import ./counters { CounterFile, Counters }
+import ./counters { Counters }
 import ./forecast { Probability }
-import ./samples { Shop, counters_of, day, history_from }
+import ./samples { Shop, counters_of, day, dead_and_sound, dead_failure, history_from }
 
 // "dead" fails on day 10, and "sound" runs to day 30. The disk "a" is read when `reading` says so.
 fn tracks_of_a(from: Int, failed: [Int], reading: fn(Size) -> Counters?) -> List<Track> {
   var history = History()
   for number in 1..=30 {
-    var disks = Map<DiskName, Counters>()
-    disks["sound"] = counters_of(24 * number)
-    if number < 10 {
-      disks["dead"] = counters_of(24 * number, reallocated: 40 * number)
-    }
-
-    if reading(number) is some(counters) { disks["a"] = counters }
-    if number != 15 { history.record(CounterFile { day: day(number), disks }) }
+    var file = dead_and_sound(number)
+    if reading(number) is some(counters) { file.disks["a"] = counters }
+    if number != 15 { history.record(file) }
   }
 
-  past = failed.map(number => DiskFailure { date: day(number), disk: "a" })
-    + [DiskFailure { date: day(10), disk: "dead" }]
+  past = failed.map(number => DiskFailure { date: day(number), disk: "a" }) + [dead_failure()]
   replay(history, past, day(from), 3).filter(track => track.disk == "a")
 }
 

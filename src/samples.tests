@@ -36,8 +36,24 @@ pub fn history_of(files: [(Int, Counters)]) -> History {
   history
 }
 
-// A generated shop. "dead" fails on day 10 and "sound" never does, so there's a model to train from
-// then on. On each later day, a turn says what happens to the disks "a" and "b".
+// One night's readings of the least that a model can learn from. "dead" wears out until it fails on
+// day `fails_on`, and "sound" never does.
+pub fn dead_and_sound(number: Size, fails_on: Int = 10) -> CounterFile {
+  var disks = Map<DiskName, Counters>()
+  disks["sound"] = counters_of(24 * number)
+  if number < fails_on {
+    disks["dead"] = counters_of(24 * number, 40 * number, pending: 8)
+  }
+
+  CounterFile { day: day(number), disks }
+}
+
+pub fn dead_failure(fails_on: Int = 10) -> DiskFailure {
+  DiskFailure { date: day(fails_on), disk: "dead" }
+}
+
+// A generated shop. It has "dead" and "sound", so there's a model to train from day 10 on.
+// On each later day, a turn says what happens to the disks "a" and "b".
 pub data Shop { turns: [Turn; 24], failures: List<Mishap> }
 pub data Turn { a: Change, b: Change }
 pub data Mishap { number: ShopDay, is_of_a: Bool }
@@ -65,12 +81,7 @@ pub fn Shop.files(self) -> List<CounterFile> {
     turn = @turns.get(number - 11) else Turn { a: 0, b: 0 }
     if event_of(turn.a) is :no_file { continue }
 
-    var disks = Map<DiskName, Counters>()
-    disks["sound"] = counters_of(24 * number)
-    if number < 10 {
-      disks["dead"] = counters_of(24 * number, 40 * number, pending: 8)
-    }
-
+    var file = dead_and_sound(number)
     for (name, change) in [("b", turn.b), ("a", turn.a)] {
       was = latest[name]
       latest[name] = match event_of(change) {
@@ -80,10 +91,10 @@ pub fn Shop.files(self) -> List<CounterFile> {
         :unread | :no_file => continue
       }
 
-      disks[name] = latest[name]
+      file.disks[name] = latest[name]
     }
 
-    files.push(CounterFile { day: day(number), disks })
+    files.push(file)
   }
 
   files
@@ -95,7 +106,7 @@ pub fn Shop.past(self) -> List<DiskFailure> {
     disk: if failure.is_of_a { "a" } else { "b" },
   })
 
-  drawn + [DiskFailure { date: day(10), disk: "dead" }]
+  drawn + [dead_failure()]
 }
 
 // The files are added newest first, since nothing may depend on their order.
