@@ -11,7 +11,7 @@ import ./counters { Count, CounterFile, Counters, DiskName }
 import ./failures { DiskFailure }
 import ./history { History }
 import ./history_file
-import ./samples { Shop, counters_of, day, header, history_from }
+import ./samples { Shop, counters_of, day, dead_and_sound, dead_failure, header, history_from }
 
 fn with_tool(scene: fn()) {
   scenarios.run(main, autostart: false, () => {
@@ -38,6 +38,46 @@ fn saved_history() -> History {
   saved = read_file_bytes("history") else panic("there's no history")
   history_file.decode(saved) else panic("the history is damaged")
 }
+
+fn text_of(file: CounterFile) -> Text {
+  rows = file.disks.map((name, counters) => {
+    Counters { reallocated_sectors, pending_sectors, power_on_hours, temperature } = counters
+    Text("{file.day},{name},{reallocated_sectors},{cell_of(pending_sectors)},")
+      + "{power_on_hours},{cell_of(temperature)}\n"
+  })
+
+  header + rows.join("")
+}
+
+fn cell_of(value: Int?) -> Text {
+  if value is some(number) { "{number}" } else { "" }
+}
+
+fn write_failures(past: [DiskFailure]) {
+  rows = past.map(failure => "{failure.date},{failure.disk}\n")
+  write_file("failures.csv", "date,disk\n" + rows.join(""))
+}
+
+// Writes each night's file under its date, as in 2020-01-01.csv, and adds them in one run.
+fn add_nights(nights: [CounterFile], history: Str = "history") -> CommandResult {
+  for night in nights { write_file("{night.day}.csv", text_of(night)) }
+  names = nights.map(night => "{night.day}.csv").join(" ")
+  run_command("--history {history} add {names}")
+}
+
+// Adds the nights, runs the scene, and checks that the scene saves nothing.
+fn with_nights(nights: [CounterFile], failure_list: Str, today: Date, scene: fn()) {
+  with_tool(() => {
+    set_today(today)
+    expect add_nights(nights) == CommandResult {}
+    write_file("failures.csv", failure_list)
+    saved = read_file_bytes("history")
+    scene()
+    expect read_file_bytes("history") == saved
+  })
+}
+
+fn march(date: Int) -> Date { Date { year: 2025, month: 3, day: date } }
 
 test "a second file for a day replaces the first" with scenarios {
   with_tool(() => {
@@ -384,24 +424,32 @@ test "two runs at once act as if one ran after the other" with scenarios {
   with_tool(() => check_concurrent("--history history add first.csv", "--history history {other}"))
 }
 
-// Adds days 1 to `last`. The disk "dead" fails on day 10, and "worn" goes the same way from day 8.
-// Today is then the last of them.
+// The disk "dead" fails on day 10, and "worn" goes the same way from day 8.
+fn shop_night(number: Size) -> CounterFile {
+  var night = dead_and_sound(number)
+  if number >= 8 {
+    night.disks["worn"] = counters_of(24 * number, 40 * (number - 7), pending: 8)
+  }
+
+  night
+}
+
+// Adds days 1 to `last`. Today is then the last of them.
 fn add_shop(last: Size) {
   set_today(day(last))
-  write_file("failures.csv", "date,disk\n{day(10)},dead\n")
-  for number in 1..=last {
-    var text = "{header}{day(number)},sound,0,0,{24 * number},35\n"
-    if number < 10 {
-      text.add("{day(number)},dead,{40 * number},8,{24 * number},35\n")
+  write_failures([dead_failure()])
+  expect add_nights(List.filled_by(last, i => shop_night(i + 1))) == CommandResult {}
+}
+
+test "adding a night at a time saves what adding them all at once does" with scenarios {
+  with_tool(() => {
+    add_shop(14)
+    for number in 1..=14 {
+      expect add_nights([shop_night(number)], "nightly") == CommandResult {}
     }
 
-    if number >= 8 {
-      text.add("{day(number)},worn,{40 * (number - 7)},8,{24 * number},35\n")
-    }
-
-    write_file("night.csv", text)
-    expect diskwear("add night.csv") == CommandResult {}
-  }
+    expect read_file_bytes("nightly") == read_file_bytes("history")
+  })
 }
 
 fn predict_at(threshold: Str) -> CommandResult {
@@ -413,11 +461,6 @@ fn rows_of(result: CommandResult) -> List<List<Text>> {
   expect result.exit_code == 0
   lines = result.stdout.lines()
   lines[min(1, lines.size)..].map(line => line.words().map(word => Text(word)))
-}
-
-fn write_failures(past: [DiskFailure]) {
-  rows = past.map(failure => "{failure.date},{failure.disk}\n")
-  write_file("failures.csv", "date,disk\n" + rows.join(""))
 }
 
 test "a worn disk is listed on its seventh day, and a warning covers the days before"
@@ -643,48 +686,39 @@ test "warnings of blanks come after those of dropped readings, and only once it'
   })
 }
 
-// The file for one of the first twelve days of March 2025. "gap" has blanks where its "twin" has
-// the last values that "gap" gave, and "ssd" has them where "plain" has the defaults.
-fn night_with_blanks(date: Int) -> Text {
-  var rows: List<(Text, Text, Text)> = [("calm,0", "0", "30")]
+// One of the first twelve nights of March 2025. "gap" has blanks where its "twin" has the last
+// values that "gap" gave, and "ssd" has them where "plain" has the defaults.
+fn night_with_blanks(date: Size) -> CounterFile {
+  hours = 9000 + 24 * date
+  var disks = Map<DiskName, Counters>()
+  disks["calm"] = counters_of(hours, temperature: 30)
   if date <= 10 {
-    rows.push(
-      (
-        "bad,{2 * date}",
-        if date == 9 { "" } else { "{5 * date}" },
-        if date == 8 { "" } else { "50" },
-      )
-    )
+    disks["bad"] = counters_of(hours, 2 * date, pending: 5 * date, temperature: 50)
+    if date == 8 { disks["bad"].temperature = none }
+    if date == 9 { disks["bad"].pending_sectors = none }
   }
 
-  rows.push(("gap,1", if date > 2 { "" } else { "40" }, if date > 3 { "" } else { "48" }))
-  rows += [("twin,1", "40", "48"), ("ssd,0", "", ""), ("plain,0", "0", "35")]
+  disks["gap"] = counters_of(hours, 1, pending: 40, temperature: 48)
+  if date > 2 { disks["gap"].pending_sectors = none }
+  if date > 3 { disks["gap"].temperature = none }
 
-  var text = copy header
-  for (disk, pending, temperature) in rows {
-    text.add("2025-03-{date.zero_pad(2)},{disk},{pending},{9000 + 24 * date},{temperature}\n")
-  }
-
-  text
+  disks["twin"] = counters_of(hours, 1, pending: 40, temperature: 48)
+  disks["ssd"] = counters_of(hours, pending: none, temperature: none)
+  disks["plain"] = counters_of(hours, pending: 0, temperature: 35)
+  CounterFile { day: march(date), disks }
 }
 
-// Adds those twelve days, newest first.
+// Adds those twelve nights, newest first.
 fn add_nights_with_blanks() -> CommandResult {
-  set_today(Date { year: 2025, month: 3, day: 14 })
+  set_today(march(14))
   write_file("failures.csv", "date,disk\n2025-03-11,bad\n")
-  var command = "add"
-  for date in reverse 1..13 {
-    write_file("{date.zero_pad(2)}.csv", night_with_blanks(date))
-    command.add(" {date.zero_pad(2)}.csv")
-  }
-
-  diskwear(command)
+  add_nights(List.filled_by(12, i => night_with_blanks(12 - i)))
 }
 
 test "a blank stands for the last value, and follows a correction to its day" with scenarios {
   with_tool(() => {
     counts = [4, 4, 4, 5, 5, 4, 4, 4, 4, 3, 2, 2]
-    warnings = List.filled_by(12, i => blank_warning("{(12 - i).zero_pad(2)}.csv", counts[i]))
+    warnings = List.filled_by(12, i => blank_warning("{march(12 - i)}.csv", counts[i]))
     expect add_nights_with_blanks() == CommandResult { stderr: warnings.join("") }
     expected = """
       DISK   PROBABILITY  LAST READ
@@ -697,7 +731,7 @@ test "a blank stands for the last value, and follows a correction to its day" wi
       """
     expect predict_at("0") == CommandResult { stdout: expected }
 
-    fixed = night_with_blanks(2)
+    fixed = text_of(night_with_blanks(2))
       .replace("gap,1,40,", "gap,1,3,")
       .replace("ssd,0,,9048,", "ssd,0,  ,9048,55")
     write_file("fixed.csv", fixed)
@@ -844,29 +878,21 @@ fn march_reading(name: Str, date: Int) -> (Int, Int, Int)? {
   }
 }
 
-// Runs the scene on eight bays that were read through March 2025, and checks that it saves nothing.
+fn march_night(date: Size) -> CounterFile {
+  var disks = Map<DiskName, Counters>()
+  for name in ["calm", "old", "worn", "quick", "sudden", "noisy", "late", "swap"] {
+    (sectors, pending, age) = march_reading(name, date) else continue
+    hours = 24 * age + if age == date { 1000 } else { 0 }
+    disks[name] = counters_of(hours, sectors, pending)
+  }
+
+  CounterFile { day: march(date), disks }
+}
+
+// Runs the scene on eight bays that were read through March 2025, which is long past.
 fn with_march(scene: fn()) {
-  with_tool(() => {
-    set_today(Date { year: 2026, month: 12, day: 31 })
-    var command = "add"
-    for date in 1..=31 {
-      var text = copy header
-      for name in ["calm", "old", "worn", "quick", "sudden", "noisy", "late", "swap"] {
-        (sectors, pending, age) = march_reading(name, date) else continue
-        hours = 24 * age + if age == date { 1000 } else { 0 }
-        text.add("2025-03-{date.zero_pad(2)},{name},{sectors},{pending},{hours},35\n")
-      }
-
-      write_file("{date}.csv", text)
-      command.add(" {date}.csv")
-    }
-
-    expect diskwear(command) == CommandResult {}
-    write_file("failures.csv", march_failures)
-    saved = read_file_bytes("history")
-    scene()
-    expect read_file_bytes("history") == saved
-  })
+  nights = List.filled_by(31, i => march_night(i + 1))
+  with_nights(nights, march_failures, Date { year: 2026, month: 12, day: 31 }, scene)
 }
 
 fn replay_from(date: Str, options: Str) -> CommandResult {
@@ -1153,26 +1179,9 @@ fn written_in(files: [CounterFile], name: DiskName) -> Counters {
   found
 }
 
-fn cell_of(value: Int?) -> Text {
-  if value is some(number) { "{number}" } else { "" }
-}
-
 // Adds the files to a new history, in two runs, and returns what the other commands then say.
 fn answers_from(history: Str, files: [CounterFile]) -> List<CommandResult> {
-  for batch in files.chunks(files.size / 2 + 1) {
-    for file in batch {
-      rows = file.disks.map((name, counters) => {
-        Counters { reallocated_sectors, pending_sectors, power_on_hours, temperature } = counters
-        Text("{file.day},{name},{reallocated_sectors},{cell_of(pending_sectors)},")
-          + "{power_on_hours},{cell_of(temperature)}\n"
-      })
-
-      write_file("{file.day}.csv", header + rows.join(""))
-    }
-
-    names = batch.map(file => "{file.day}.csv").join(" ")
-    expect run_command("--history {history} add {names}").exit_code == 0
-  }
+  for batch in files.chunks(files.size / 2 + 1) { expect add_nights(batch, history).exit_code == 0 }
 
   thresholds = List.filled_by(100, i => "--threshold 0.{i.zero_pad(2)}").join(" ")
   commands: List<Text> = [
@@ -1206,35 +1215,28 @@ test "blanks that are added in any order give the answers of their values, writt
   })
 }
 
-// The file for one of the first 16 days of March 2025. "sn7" is last read on the 10th, "bay" is
-// replaced on the 13th, and "worn" has a bad reading on the 16th.
-fn night_of_five(date: Int) -> Text {
+// One of the first 16 nights of March 2025. "sn7" is last read on the 10th, "bay" is replaced on
+// the 13th, and "worn" has a bad reading on the 16th.
+fn night_of_five(date: Size) -> CounterFile {
   hours = 24 * date
-  var rows: List<Text> = ["sound,0,0,{1000 + hours},30", "aging,{2 * date},0,{9000 + hours},36"]
-  rows.push(if date < 16 { "worn,{5 * date},3,{20000 + hours},40" } else { "worn,0,0,0,0" })
-  if date <= 10 { rows.push("sn7,{8 * date},4,{15000 + hours},41") }
-  rows.push(
-    if date < 13 { "bay,{6 * date},2,{18000 + hours},39" } else { "bay,0,0,{hours - 288},31" }
-  )
-  header + rows.map(row => "2025-03-{date.zero_pad(2)},{row}\n").join("")
+  var disks = Map<DiskName, Counters>()
+  disks["sound"] = counters_of(1000 + hours, temperature: 30)
+  disks["aging"] = counters_of(9000 + hours, 2 * date, temperature: 36)
+  disks["worn"] = counters_of(20000 + hours, 5 * date, pending: 3, temperature: 40)
+  if date == 16 { disks["worn"] = counters_of(0, temperature: 0) }
+  if date <= 10 {
+    disks["sn7"] = counters_of(15000 + hours, 8 * date, pending: 4, temperature: 41)
+  }
+
+  disks["bay"] = counters_of(18000 + hours, 6 * date, pending: 2, temperature: 39)
+  if date >= 13 { disks["bay"] = counters_of(hours - 288, temperature: 31) }
+  CounterFile { day: march(date), disks }
 }
 
-// Runs the scene on the last of those days, and checks that it saves nothing.
+// Runs the scene on the day of the last of those nights.
 fn with_five_disks(scene: fn()) {
-  with_tool(() => {
-    set_today(Date { year: 2025, month: 3, day: 16 })
-    var command = "add"
-    for date in 1..=16 {
-      write_file("{date}.csv", night_of_five(date))
-      command.add(" {date}.csv")
-    }
-
-    expect diskwear(command) == CommandResult {}
-    write_file("failures.csv", "date,disk\n2025-03-11,sn7\n2025-03-13,bay\n")
-    saved = read_file_bytes("history")
-    scene()
-    expect read_file_bytes("history") == saved
-  })
+  nights = List.filled_by(16, i => night_of_five(i + 1))
+  with_nights(nights, "date,disk\n2025-03-11,sn7\n2025-03-13,bay\n", march(16), scene)
 }
 
 const worn_is_waiting =
