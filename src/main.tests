@@ -7,77 +7,14 @@ import server/scenarios {
 }
 import sim
 import time { Date }
+import ./commands/shops { add_shop, march, shop_night, with_five_disks }
+import ./commands/tool {
+  add_nights, blank_warning, command_error, diskwear, drop_warning, predict_at, replay_from,
+  rows_of, saved_history, set_today, text_of, with_nights, with_tool, write_failures,
+}
 import ./counters { Count, CounterFile, Counters, DiskName }
-import ./failures { DiskFailure }
-import ./history { History }
 import ./history_file
 import ./samples { Shop, counters_of, day, dead_and_sound, dead_failure, header, history_from }
-
-fn with_tool(scene: fn()) {
-  scenarios.run(main, autostart: false, () => {
-    write_file("first.csv", "{header}2020-01-01,a,0,0,24,30\n2020-01-01,b,0,0,24,30\n")
-    write_file("corrected.csv", "{header}2020-01-01,a,5,0,24,30\n")
-    write_file("second.csv", "{header}2020-01-02,a,5,0,48,30\n")
-    scene()
-  })
-}
-
-// Sets the program's clock to this time of day in UTC, give or take a millisecond.
-fn set_today(today: Date, time_of_day: Duration = 12h) {
-  move_clock(today.start_of_day() + time_of_day - Clock.now())
-}
-
-fn diskwear(arguments: Str) -> CommandResult { run_command("--history history {arguments}") }
-
-// What a command gives when it stops with this error.
-fn command_error(message: Str) -> CommandResult {
-  CommandResult { exit_code: 1, stderr: "diskwear: {message}\n" }
-}
-
-fn saved_history() -> History {
-  saved = read_file_bytes("history") else panic("there's no history")
-  history_file.decode(saved) else panic("the history is damaged")
-}
-
-fn text_of(file: CounterFile) -> Text {
-  rows = file.disks.map((name, counters) => {
-    Counters { reallocated_sectors, pending_sectors, power_on_hours, temperature } = counters
-    Text("{file.day},{name},{reallocated_sectors},{cell_of(pending_sectors)},")
-      + "{power_on_hours},{cell_of(temperature)}\n"
-  })
-
-  header + rows.join("")
-}
-
-fn cell_of(value: Int?) -> Text {
-  if value is some(number) { "{number}" } else { "" }
-}
-
-fn write_failures(past: [DiskFailure]) {
-  rows = past.map(failure => "{failure.date},{failure.disk}\n")
-  write_file("failures.csv", "date,disk\n" + rows.join(""))
-}
-
-// Writes each night's file under its date, as in 2020-01-01.csv, and adds them in one run.
-fn add_nights(nights: [CounterFile], history: Str = "history") -> CommandResult {
-  for night in nights { write_file("{night.day}.csv", text_of(night)) }
-  names = nights.map(night => "{night.day}.csv").join(" ")
-  run_command("--history {history} add {names}")
-}
-
-// Adds the nights, runs the scene, and checks that the scene saves nothing.
-fn with_nights(nights: [CounterFile], failure_list: Str, today: Date, scene: fn()) {
-  with_tool(() => {
-    set_today(today)
-    expect add_nights(nights) == CommandResult {}
-    write_file("failures.csv", failure_list)
-    saved = read_file_bytes("history")
-    scene()
-    expect read_file_bytes("history") == saved
-  })
-}
-
-fn march(date: Int) -> Date { Date { year: 2025, month: 3, day: date } }
 
 test "a second file for a day replaces the first" with scenarios {
   with_tool(() => {
@@ -102,10 +39,6 @@ test "of two files for one day in the same add, the later one wins" with scenari
     expect diskwear("add corrected.csv first.csv") == CommandResult {}
     expect saved_history().days[day(1)].keys() == ["a", "b"]
   })
-}
-
-fn drop_warning(file: Str, date: Str, count: Int) -> Text {
-  "diskwear: {file} replaces {date}, and drops the readings of disks: {count}\n"
 }
 
 test "a file for each host keeps only the last, and add says what it dropped" with scenarios {
@@ -424,23 +357,6 @@ test "two runs at once act as if one ran after the other" with scenarios {
   with_tool(() => check_concurrent("--history history add first.csv", "--history history {other}"))
 }
 
-// The disk "dead" fails on day 10, and "worn" goes the same way from day 8.
-fn shop_night(number: Size) -> CounterFile {
-  var night = dead_and_sound(number)
-  if number >= 8 {
-    night.disks["worn"] = counters_of(24 * number, 40 * (number - 7), pending: 8)
-  }
-
-  night
-}
-
-// Adds days 1 to `last`. Today is then the last of them.
-fn add_shop(last: Size) {
-  set_today(day(last))
-  write_failures([dead_failure()])
-  expect add_nights(List.filled_by(last, i => shop_night(i + 1))) == CommandResult {}
-}
-
 test "adding a night at a time saves what adding them all at once does" with scenarios {
   with_tool(() => {
     add_shop(14)
@@ -450,17 +366,6 @@ test "adding a night at a time saves what adding them all at once does" with sce
 
     expect read_file_bytes("nightly") == read_file_bytes("history")
   })
-}
-
-fn predict_at(threshold: Str) -> CommandResult {
-  diskwear("predict --failures failures.csv --within 3 --threshold {threshold}")
-}
-
-// Returns the words of each row below a table's heading.
-fn rows_of(result: CommandResult) -> List<List<Text>> {
-  expect result.exit_code == 0
-  lines = result.stdout.lines()
-  lines[min(1, lines.size)..].map(line => line.words().map(word => Text(word)))
 }
 
 test "a worn disk is listed on its seventh day, and a warning covers the days before"
@@ -664,8 +569,6 @@ test "a threshold has to be a probability" with scenarios {
     expect result.exit_code == 2 and result.stdout == "" and result.stderr.contains("--threshold")
   })
 }
-
-fn blank_warning(file: Str, count: Int) -> Text { "diskwear: {file} has blank cells: {count}\n" }
 
 test "warnings of blanks come after those of dropped readings, and only once it's saved"
     with scenarios {
@@ -893,10 +796,6 @@ fn march_night(date: Size) -> CounterFile {
 fn with_march(scene: fn()) {
   nights = List.filled_by(31, i => march_night(i + 1))
   with_nights(nights, march_failures, Date { year: 2026, month: 12, day: 31 }, scene)
-}
-
-fn replay_from(date: Str, options: Str) -> CommandResult {
-  diskwear("replay --failures failures.csv --from {date} --within 5 {options}")
 }
 
 const tally_heading = "THRESHOLD  CAUGHT  MISSED  FALSE ALARMS  UNDECIDED  DAYS OF WARNING\n"
@@ -1213,30 +1112,6 @@ test "blanks that are added in any order give the answers of their values, writt
     expect expected[1].exit_code == 0
     expect answers_from("blank", shuffled) == expected
   })
-}
-
-// One of the first 16 nights of March 2025. "sn7" is last read on the 10th, "bay" is replaced on
-// the 13th, and "worn" has a bad reading on the 16th.
-fn night_of_five(date: Size) -> CounterFile {
-  hours = 24 * date
-  var disks = Map<DiskName, Counters>()
-  disks["sound"] = counters_of(1000 + hours, temperature: 30)
-  disks["aging"] = counters_of(9000 + hours, 2 * date, temperature: 36)
-  disks["worn"] = counters_of(20000 + hours, 5 * date, pending: 3, temperature: 40)
-  if date == 16 { disks["worn"] = counters_of(0, temperature: 0) }
-  if date <= 10 {
-    disks["sn7"] = counters_of(15000 + hours, 8 * date, pending: 4, temperature: 41)
-  }
-
-  disks["bay"] = counters_of(18000 + hours, 6 * date, pending: 2, temperature: 39)
-  if date >= 13 { disks["bay"] = counters_of(hours - 288, temperature: 31) }
-  CounterFile { day: march(date), disks }
-}
-
-// Runs the scene on the day of the last of those nights.
-fn with_five_disks(scene: fn()) {
-  nights = List.filled_by(16, i => night_of_five(i + 1))
-  with_nights(nights, "date,disk\n2025-03-11,sn7\n2025-03-13,bay\n", march(16), scene)
 }
 
 const worn_is_waiting =
