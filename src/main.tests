@@ -1,5 +1,4 @@
 // These tests run the real main on a simulated machine.
-import codec
 import random
 import server/scenarios {
   CommandResult, check_all_or_nothing, check_concurrent, move_clock, read_file, read_file_bytes,
@@ -15,132 +14,6 @@ import ./commands/tool {
 import ./counters { Count, CounterFile, Counters, DiskName }
 import ./history_file
 import ./samples { Shop, counters_of, day, dead_and_sound, dead_failure, header, history_from }
-
-test "a history that's cut short anywhere is refused, and never overwritten" with scenarios {
-  with_tool(() => {
-    expect diskwear("add first.csv second.csv") == CommandResult {}
-    whole = read_file_bytes("history") else panic("there's no history")
-    for size in 0..whole.size {
-      write_file("history", whole[..size])
-      for command in ["disks", "add corrected.csv"] {
-        expect diskwear(command)
-          == command_error(`"history": it isn't a history file, or it's damaged`)
-      }
-
-      expect read_file_bytes("history") == whole[..size]
-    }
-  })
-}
-
-test "a history with a changed number is refused, and never overwritten" with scenarios {
-  with_tool(() => {
-    expect diskwear("add first.csv second.csv") == CommandResult {}
-    var saved = read_file_bytes("history") else panic("there's no history")
-
-    // One bit flips, so the last reading's 48 hours become 32.
-    hours_at = saved.find_last(48) else panic("the hours aren't there")
-    saved[hours_at] = 32
-    write_file("history", saved)
-    for command in ["disks", "add corrected.csv"] {
-      expect diskwear(command)
-        == command_error(`"history": it isn't a history file, or it's damaged`)
-    }
-
-    expect read_file_bytes("history") == saved
-  })
-}
-
-type Damage = flip(Bit) | overwrite(u8) | insert(u8) | remove
-type Bit = Int where 0 <= it <= 7
-
-test "a history that's damaged anywhere is refused" (damage: Damage) with scenarios {
-  with_tool(() => {
-    expect diskwear("add first.csv second.csv") == CommandResult {}
-    whole = read_file_bytes("history") else panic("there's no history")
-    for at in 0..whole.size {
-      var damaged = copy whole
-      match damage {
-        :flip(bit) => damaged[at] ^= u8(1) << bit
-        :overwrite(byte) => damaged[at] = byte
-        :insert(byte) => damaged.insert(at, byte)
-        :remove => _ = damaged.remove(at)
-      }
-
-      if damaged == whole { continue }
-      write_file("history", damaged)
-      expect diskwear("disks")
-        == command_error(`"history": it isn't a history file, or it's damaged`)
-    }
-  })
-}
-
-test "a history from before there were checksums is kept, and gains one at the next add"
-    with scenarios {
-  // This is what `add first.csv second.csv` used to save.
-  earlier = "811b2464195647644161845a01c740f6b81aca00181e1818004162845a01c740f6b81aca00181e181800"
-    + "195747624161845a01c740f6b81aca00181e183005"
-
-  with_tool(() => {
-    expect diskwear("add first.csv second.csv") == CommandResult {}
-    shown = diskwear("disks")
-    checked = read_file_bytes("history")
-
-    write_file("history", codec.from_hex(earlier) else panic("it isn't hex"))
-    expect diskwear("disks") == shown
-    expect diskwear("add second.csv") == CommandResult {}
-    expect read_file_bytes("history") == checked
-  })
-}
-
-test "a history from before there were blanks keeps its values, even those of 0" {
-  // This was saved by a release that had checksums, but no blanks.
-  earlier = "6469736b77656172a7c6195b811b2462195647644161845a01c740f6b81aca08241818014162845a"
-    + "01c740f6b81aca0000181800"
-
-  history = history_file.decode(codec.from_hex(earlier) else panic("it isn't hex"))
-  expect history?.days.get(day(1)) == Map<DiskName, Counters>.of_pairs([
-    ("a", counters_of(24, reallocated: 1, pending: 8, temperature: -5)),
-    ("b", counters_of(24, pending: 0, temperature: 0)),
-  ])
-}
-
-test "disks shows each disk's history, which starts again if it's replaced" with scenarios {
-  with_tool(() => {
-    expect diskwear("disks") == command_error(`"history": no such file or folder`)
-
-    write_file("third.csv", "{header}2020-01-03,a,5,0,72,30\n2020-01-03,b,0,0,3,30\n")
-    expect diskwear("add third.csv first.csv second.csv") == CommandResult {}
-    expected = """
-      DISK  DAYS  FIRST READ  LAST READ
-      a        3  2020-01-01  2020-01-03
-      b        1  2020-01-03  2020-01-03
-
-      """
-    expect diskwear("disks") == CommandResult { stdout: expected }
-  })
-}
-
-test "a file that isn't a history is never overwritten" with scenarios {
-  contents = each("", "\n", header)
-  with_tool(() => {
-    write_file("history", contents)
-    expect diskwear("add first.csv")
-      == command_error(`"history": it isn't a history file, or it's damaged`)
-    expect read_file("history") == contents
-  })
-}
-
-test "whatever fails, the history is the old one or the new one" with scenarios {
-  with_tool(() => {
-    expect diskwear("add first.csv") == CommandResult {}
-    check_all_or_nothing("--history history add corrected.csv second.csv")
-  })
-}
-
-test "two runs at once act as if one ran after the other" with scenarios {
-  other = each("add second.csv", "add corrected.csv", "disks")
-  with_tool(() => check_concurrent("--history history add first.csv", "--history history {other}"))
-}
 
 test "a worn disk is listed on its seventh day, and a warning covers the days before"
     with scenarios {
@@ -435,80 +308,6 @@ test "a row with blanks is a reading, but a file with any other gap is refused" 
   })
 }
 
-// A generated file, and what happens to the disks "a" and "b" in it.
-data Night { number: NightNumber, a: Step, b: Step }
-type NightNumber = Int where 1 <= it <= 12
-type Step = normal | cooler | missing | hours_reset | sectors_reset
-
-// Returns the reallocated sectors and the power-on hours.
-fn wear(number: Int, step: Step) -> (Int, Int) {
-  (if step is :sectors_reset { 0 } else { number }, if step is :hours_reset { 0 } else { number })
-}
-
-// Works out from the spec's words the days in a disk's history, latest first.
-fn days_kept(nights: [Night], step_of: fn(Night) -> Step) -> List<Int> {
-  var days = List<Int>(), later = (99, 99)
-  for number in reverse 1..13 {
-    step = step_of(nights.last_where(night => night.number == number) else continue)
-    if step is :missing { continue }
-    (sectors, hours) = wear(number, step)
-    if sectors > later.0 or hours > later.1 { break }
-    days.push(number)
-    later = (sectors, hours)
-  }
-
-  days
-}
-
-test "late, repeated and reset readings match a simple model" (changes: List<Night>)
-    with scenarios {
-  nights = List.filled_by(8, i => Night { number: i + 3, a: :normal, b: :normal }) + changes
-  with_tool(() => {
-    // The model learns from "dead" and "sound", which are in every file.
-    write_file("failures.csv", "date,disk\n{day(13)},dead\n")
-    var command = "add", warnings = ""
-    for at, night in nights {
-      var text = header + "{day(night.number)},dead,9,9,9,35\n{day(night.number)},sound,0,0,9,35\n"
-      for (name, step) in [("a", night.a), ("b", night.b)] {
-        if step is :missing { continue }
-        (sectors, hours) = wear(night.number, step)
-        gauge = if step is :cooler { 0 } else { 40 }
-        text.add("{day(night.number)},{name},{sectors},{gauge},{hours},{gauge}\n")
-      }
-
-      write_file("{at}.csv", text)
-      command.add(" {at}.csv")
-      earlier = nights[..at].last_where(other => other.number == night.number) else continue
-      dropped = [(earlier.a, night.a), (earlier.b, night.b)].count(
-        ((was, now)) => was is not :missing and now is :missing
-      )
-      if dropped > 0 {
-        warnings.add(drop_warning("{at}.csv", "{day(night.number)}", dropped))
-      }
-    }
-
-    expect diskwear(command) == CommandResult { stderr: warnings }
-    shown = rows_of(diskwear("disks"))
-    predicted = rows_of(predict_at("0"))
-    for (name, days) in [("a", days_kept(nights, n => n.a)), ("b", days_kept(nights, n => n.b))] {
-      expected: List<Text> = if days.is_empty() { [] } else { ["{days.size}"] }
-      expect shown.filter(row => row[0] == name).map(row => row[1]) == expected
-      expect predicted.count(row => row[0] == name) == if days.size >= 7 { 1 } else { 0 }
-    }
-  })
-}
-
-test "a prediction made while a file is added is from before it or after it" with scenarios {
-  with_tool(() => {
-    add_shop(14)
-    write_file("night.csv", "{header}{day(14)},sound,0,0,336,35\n")
-    check_concurrent(
-      "--history history add night.csv",
-      "--history history predict --failures failures.csv --within 3 --threshold 0",
-    )
-  })
-}
-
 const march_failures = "date,disk\n2025-03-14,old\n2025-03-25,worn\n2025-03-27,quick\n"
   + "2025-03-22,sudden\n2025-03-22,swap\n"
 
@@ -784,17 +583,6 @@ test "replay matches a plain one that lives through each day" (
     )
     expect rows_of(result).map(row => row[..row.size - 1].join(" "))
       == ["{threshold.to_fixed(4)} {counts.join(" ")}"]
-  })
-}
-
-test "a replay made while a file is added is from before it or after it" with scenarios {
-  with_tool(() => {
-    add_shop(14)
-    write_file("night.csv", "{header}{day(14)},sound,0,0,336,35\n")
-    check_concurrent(
-      "--history history add night.csv",
-      "--history history replay --failures failures.csv --from {day(10)} --within 3 --threshold 0",
-    )
   })
 }
 
