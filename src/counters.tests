@@ -73,6 +73,23 @@ test "a tab may be around a number, or in another column" {
   expect parse(text, day(10)) == parse_rows("2020-01-03,a,0,2,1,\n")
 }
 
+test "a tab is refused under a name that only differs by a line break, unless a name is repeated" {
+  heading = "{header.trim()},\"temperature\n\""
+  row = "2020-01-03,a,0,0,1,30,\t"
+  expect parse("{heading}\n{row}\n", day(10)) fails Problem.tab_for_number(3)
+  expect parse("{heading},note,note\n{row},,\n", day(10)).disks.size == 1
+}
+
+test "of several faults, a bad cell comes first, then the first blank row or tab, then the rest" {
+  (blank, tab) = (",,,,,\n", "2020-01-03,a,0,\t,1,30\n")
+  (future, bad_cell) = ("2999-01-01,b,0,0,1,30\n", "2020-01-03,c,x,0,1,30\n")
+  expect parse_rows("{future}{blank}{tab}{bad_cell}") fails csv.RecordError { line: 5, .. }
+  expect parse_rows("{future}{blank}{tab}") fails Problem.blank_row(3)
+  expect parse_rows("{future}{tab}{blank}") fails Problem.tab_for_number(3)
+  expect parse_rows(blank) fails Problem.blank_row(2)
+  expect parse_rows("{future}{future}2020-01-03,a,0,0,1,30\n") fails Problem.future_day(_)
+}
+
 test "a file has to end with a line break, whatever else is wrong with it" {
   text = each("", "date,di", header.trim(), "{header}2020-01-03,a,0,0,1,30\r", "{header}x\n ")
   expect parse(text, day(10)) fails Problem.cut_short

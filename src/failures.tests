@@ -24,6 +24,12 @@ test "a failure in the future is refused" {
   expect parse("date,disk\n2200-01-03,sda\n", day(10)) fails counters.Problem.future_day(_)
 }
 
+test "of several faults, a bad cell comes first, and then the first date in the future" {
+  future = "date,disk\n2020-01-13,sda\n2020-01-12,sdb\n"
+  expect parse("{future}2020-02-30,sdc\n", day(10)) fails csv.RecordError { line: 4, .. }
+  expect parse(future, day(10)) fails counters.Problem.future_day(day(13))
+}
+
 test "more columns change nothing, unless they repeat one that's used" (extras: List<Extra>) {
   rows: List<Str> = ["date,disk", "2020-01-03,a", "2020-01-02,b"]
   ignored = extras.filter(extra => extra.name is not :padded_disk)

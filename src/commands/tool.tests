@@ -77,11 +77,14 @@ fn cell_of(value: Int?) -> Text {
   if value is some(number) { "{number}" } else { "" }
 }
 
-// Writes each night's file under its date, as in 2020-01-01.csv, and adds them in one run.
-pub fn add_nights(nights: [CounterFile], history: Str = "history") -> CommandResult {
+// Writes each night's file under its date, as in 2020-01-01.csv, and returns them as arguments.
+pub fn write_nights(nights: [CounterFile]) -> Text {
   for night in nights { write_file("{night.day}.csv", text_of(night)) }
-  names = nights.map(night => "{night.day}.csv").join(" ")
-  run_command("--history {history} add {names}")
+  nights.map(night => "{night.day}.csv").join(" ")
+}
+
+pub fn add_nights(nights: [CounterFile], history: Str = "history") -> CommandResult {
+  run_command("--history {history} add {write_nights(nights)}")
 }
 
 // Adds the nights, runs the scene, and checks that the scene saves nothing.
