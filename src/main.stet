@@ -8,6 +8,7 @@ import ./nights
 import ./outcomes
 import ./report
 import ./training { Horizon }
+import ./warnings
 
 // The only write is the one that `add` makes.
 claim never uses files except [files.read, files.Files.add_to_history]
@@ -60,11 +61,11 @@ Replay is cli.Cli {
   within as "--within DAYS"
 }
 
-fn warn(warnings: [LogLine]) {
-  claim Log.line.calls.size == warnings.size
-  claim every i, call in Log.line.calls { call.args.s == "diskwear: {warnings[i]}" }
+fn warn(lines: [LogLine]) {
+  claim Log.line.calls.size == lines.size
+  claim every i, call in Log.line.calls { call.args.s == "diskwear: {lines[i]}" }
 
-  for warning in warnings { Log.line("diskwear: {warning}") }
+  for line in lines { Log.line("diskwear: {line}") }
 }
 
 fn add(history_path: Path, counter_paths: [cli.File]) {
@@ -87,11 +88,7 @@ fn add(history_path: Path, counter_paths: [cli.File]) {
   // It warns of what that save dropped and then of blanks, and of nothing if it fails.
   claim if succeeds {
     any files.Files.add_to_history(_, added) returned :ok(dropped) {
-      any warn(given) returned _ {
-        given
-          == report.drop_warnings(counter_paths, added, dropped)
-            + report.blank_warnings(counter_paths, added)
-      }
+      any warn(given) returned _ { given == warnings.for_add(counter_paths, added, dropped) }
     }
   } else {
     warn never called
@@ -100,10 +97,7 @@ fn add(history_path: Path, counter_paths: [cli.File]) {
   today = time.date(Clock.now())
   added = counter_paths.map(file => files.read_counters(file.path(), today))
   dropped = files.add_to_history(history_path, added)
-  warn(
-    report.drop_warnings(counter_paths, added, dropped)
-      + report.blank_warnings(counter_paths, added)
-  )
+  warn(warnings.for_add(counter_paths, added, dropped))
 }
 
 fn predict(history_path: Path, options: Predict) {

@@ -1,9 +1,8 @@
 // Lays out what the commands print.
-import cli
 import system
 import time { Date }
 import unicode
-import ./counters { CounterFile, DiskName }
+import ./counters { DiskName }
 import ./failures { DiskFailure }
 import ./forecast { Prediction, Probability }
 import ./history { Disk, History, is_current }
@@ -101,48 +100,6 @@ fn disk_row(track: Track, outcome: Outcome) -> List<Text> {
 
   failed: Text = if track.failed_on is some(day) { "{day}" } else { "-" }
   [track.disk, "{track.first_read}", name, listed, failed]
-}
-
-// `dropped` has, for each of the files, how many disks lost their reading to it.
-pub fn drop_warnings(paths: [cli.File], added: [CounterFile], dropped: [Size]) -> List<LogLine> {
-  require paths.size == added.size == dropped.size
-
-  claim result.size == dropped.count(count => count > 0)
-  claim every i, count in dropped {
-    if count > 0 { result.has(drop_warning(paths[i], added[i].day, count)) }
-  }
-
-  var lines = List<LogLine>()
-  for at, count in dropped {
-    if count > 0 { lines.push(drop_warning(paths[at], added[at].day, count)) }
-  }
-
-  lines
-}
-
-fn drop_warning(file: cli.File, day: Date, count: Size) -> LogLine {
-  "{system.unquoted_line(file.text())} replaces {day}, and drops the readings of disks: {count}"
-}
-
-pub fn blank_warnings(paths: [cli.File], added: [CounterFile]) -> List<LogLine> {
-  require paths.size == added.size
-
-  claim result.size == added.count(file => file.count_blanks() > 0)
-  claim every i, file in added {
-    if file.count_blanks() > 0 { result.has(blank_warning(paths[i], file.count_blanks())) }
-  }
-
-  var lines = List<LogLine>()
-  for at, file in added {
-    count = file.count_blanks()
-    if count > 0 { lines.push(blank_warning(paths[at], count)) }
-  }
-
-  lines
-}
-
-fn blank_warning(file: cli.File, count: Int) -> LogLine {
-  "{system.unquoted_line(file.text())} has blank cells: {count}"
 }
 
 // Says what the predictions leave out, so that silence isn't taken for good health.
