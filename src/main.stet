@@ -161,7 +161,7 @@ fn replay(history_path: Path, options: Replay) {
 
   // It warns about the list of failures before it tries to train.
   claim before nights.replay(history, past, _, _) {
-    any warn(given) returned _ { given == report.failure_warnings(history, past) }
+    any warn(given) returned _ { given == warnings.for_replay(history, past) }
   }
 
   // All that it prints is the one table, for the operator's thresholds.
@@ -186,7 +186,7 @@ fn replay(history_path: Path, options: Replay) {
 
   history = files.read_history(history_path)
   past = files.read_failures(options.failures.path(), time.date(Clock.now()))
-  warn(report.failure_warnings(history, past))
+  warn(warnings.for_replay(history, past))
 
   tracks = nights.replay(history, past, options.from, options.within)
   if options.by_disk {

@@ -10,15 +10,13 @@ import ./lives { Life, Reading }
 import ./outcomes { Outcome, Tally }
 import ./tracks { Track }
 import ./training { Horizon }
+import ./warnings/doubted_failures
 import ./week
 
 const days_until_overdue = 3
 
 // A disk that hasn't been read for longer than this is taken to be retired.
 const days_until_retired = 30
-
-// A failure's date is questioned if its disk was missing from this many files just before it.
-const files_until_doubted = 3
 
 // Shows how much history each disk has, since it was last replaced.
 pub fn disks(history: History) -> Text {
@@ -117,7 +115,7 @@ pub fn warnings(history: History, past: [DiskFailure], today_in_utc: Date) -> Li
     }
   }
 
-  claim every line in failure_warnings(history, past) { result.has(line) }
+  claim every line in doubted_failures.warnings(history, past) { result.has(line) }
 
   // No disk starts again unnamed, unless it's retired or the one before it has failed.
   claim if history.newest_day() is some(newest) {
@@ -142,7 +140,7 @@ pub fn warnings(history: History, past: [DiskFailure], today_in_utc: Date) -> Li
     }
   }
 
-  newest = history.newest_day() else return failure_warnings(history, past)
+  newest = history.newest_day() else return doubted_failures.warnings(history, past)
   var lines = List<LogLine>()
   if time.days_between(newest, today_in_utc) >= days_until_overdue {
     lines.push(collector_warning(newest))
@@ -158,7 +156,7 @@ pub fn warnings(history: History, past: [DiskFailure], today_in_utc: Date) -> Li
 
   overdue = current.filter(disk => is_overdue(disk, past, newest))
   lines.append(overdue.map(disk => unread_warning(disk)))
-  lines.append(failure_warnings(history, past))
+  lines.append(doubted_failures.warnings(history, past))
 
   waiting = current.filter(disk => forecast.standing(disk, past) is :waiting)
   restarted = waiting.filter(
@@ -216,54 +214,4 @@ fn unread_warning(disk: Disk) -> LogLine {
 fn restart_warning(disk: Disk) -> LogLine {
   started: LogLine = "{system.unquoted_line(disk.name)} started again on {disk.life.first().day}"
   "{started}, with no failure listed: check its readings"
-}
-
-pub fn failure_warnings(history: History, past: [DiskFailure]) -> List<LogLine> {
-  // No failure is believed in silence unless its name was read shortly before it.
-  claim every failure in past {
-    if doubt_about(failure, history) is some(doubt) {
-      result.has(doubt)
-    } else {
-      was_read_shortly_before(failure, history)
-    }
-  }
-
-  past.filter_map(failure => doubt_about(failure, history))
-}
-
-// At most two nights' files came between some reading and the failure.
-spec fn was_read_shortly_before(failure: DiskFailure, history: History) -> Bool {
-  any reading in history.readings_of(failure.disk) {
-    reading.day < failure.date
-      and history.days.keys().count(day => reading.day < day < failure.date) <= 2
-  }
-}
-
-fn doubt_about(failure: DiskFailure, history: History) -> LogLine? {
-  claim result is not none or was_read_shortly_before(failure, history)
-
-  lives = history.lives_of(failure.disk)
-  owner = failures.find_owner(failure, lives)
-    else return "{failure.disk} has no readings before its failure on {failure.date}"
-
-  life = lives[owner]
-  listed: LogLine = "{failure.disk} is listed as failing on {failure.date}"
-
-  // A failed disk may stay in its bay for a few days. If it seems to last a week, the date is
-  // probably late, and this is its replacement. Or else a used spare has been taken for it.
-  if life.readings.count(reading => reading.day > failure.date) >= week.days {
-    blamed: LogLine = "the disk that was first read on {life.first().day}"
-    return "{listed}, but {blamed} has a week of readings after that: check the date"
-  }
-
-  // If its replacement has another name, a late date only shows as a gap before the failure. That's
-  // measured in files and not in days, since a collector's outage says nothing about the disk.
-  last = life.readings.last_where(reading => reading.day < failure.date)
-    else panic("a failure belongs to a disk that was read before it")
-  prove history.readings_of(failure.disk).has(last)
-  if history.days.keys().count(day => last.day < day < failure.date) >= files_until_doubted {
-    return "{listed}, but was last read on {last.day}: check the date"
-  }
-
-  none
 }

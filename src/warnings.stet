@@ -2,7 +2,10 @@
 // and its words in a file in warnings/.
 import cli
 import ./counters { CounterFile }
+import ./failures { DiskFailure }
+import ./history { History }
 import ./warnings/blank_cells
+import ./warnings/doubted_failures
 import ./warnings/dropped_readings
 
 // `dropped` has, for each of the files, how many disks lost their reading to it.
@@ -13,4 +16,10 @@ pub fn for_add(paths: [cli.File], added: [CounterFile], dropped: [Size]) -> List
     == dropped_readings.warnings(paths, added, dropped) + blank_cells.warnings(paths, added)
 
   dropped_readings.warnings(paths, added, dropped) + blank_cells.warnings(paths, added)
+}
+
+pub fn for_replay(history: History, past: [DiskFailure]) -> List<LogLine> {
+  claim result == doubted_failures.warnings(history, past)
+
+  doubted_failures.warnings(history, past)
 }
