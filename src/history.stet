@@ -206,6 +206,13 @@ pub spec fn is_current(life: Life, readings: [Reading]) -> Bool {
     and (start == 0 or lives.has_fallen(readings[start - 1], readings[start]))
 }
 
+// A disk has all of its name's readings, unless another disk had that name before it.
+pub proof fn one_life_has_all(life: Life, readings: [Reading], lives: [Life]) {
+  require is_current(life, readings), lives.flat_map(one => one.readings) == readings
+
+  claim life.readings.size == readings.size or lives.size >= 2
+}
+
 pub fn History.disks(self) -> List<Disk> {
   claim result.map(disk => disk.name) == @disk_names()
   claim every j in 0..result.size {

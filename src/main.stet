@@ -124,7 +124,7 @@ fn predict(history_path: Path, options: Predict) {
   // one.
   claim before forecast.predict(history, past, _) {
     any Clock.now returned now {
-      any warn(given) returned _ { given == report.warnings(history, past, time.date(now)) }
+      any warn(given) returned _ { given == warnings.for_predict(history, past, time.date(now)) }
     }
   }
 
@@ -139,7 +139,7 @@ fn predict(history_path: Path, options: Predict) {
   history = files.read_history(history_path)
   today = time.date(Clock.now())
   past = files.read_failures(options.failures.path(), today)
-  warn(report.warnings(history, past, today))
+  warn(warnings.for_predict(history, past, today))
 
   predictions = forecast.predict(history, past, options.within)
   io.write_stdout(report.predictions(forecast.listed(predictions, options.threshold)))

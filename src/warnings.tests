@@ -1,3 +1,4 @@
+// Each warning is tested among the others, so that these also see its place and any false alarm.
 import ./counters { CounterFile, Counters, DiskName }
 import ./samples { Shop, counters_of, day, history_from, history_of }
 import ./training
@@ -16,7 +17,7 @@ fn shop(spans: [(DiskName, Int, Int)]) -> History {
 
 fn warned(history: History, failed: [(DiskName, Int)]) -> List<Text> {
   past = failed.map(((disk, number)) => DiskFailure { date: day(number), disk })
-  warnings(history, past, day(10)).map(line => Text("{line}"))
+  for_predict(history, past, day(10)).map(line => Text("{line}"))
 }
 
 test "every disk that's short of its week is counted, unless it has failed" {
@@ -36,10 +37,10 @@ test "each failure that has no reading before its day gets a warning" {
 
 test "the collector is overdue from the third day, unless there are no readings at all" {
   history = shop([("a", 1, 10)])
-  expect warnings(history, [], day(each(9, 10, 12))).is_empty()
-  expect warnings(history, [], day(each(13, 9999)))
+  expect for_predict(history, [], day(each(9, 10, 12))).is_empty()
+  expect for_predict(history, [], day(each(13, 9999)))
     == ["no readings since 2020-01-10: check the collector"]
-  expect warnings(History(), [], day(13)).is_empty()
+  expect for_predict(History(), [], day(13)).is_empty()
 }
 
 test "a disk is overdue from 3 to 30 days before the newest day, both included" {
@@ -126,7 +127,7 @@ test "a failure is pinned on the disk that failed, or else there's a warning" (
     and blamed.all(example => example.summary.median_temperature == 50)
     and history.disks()[0].life.first().day == day(replaced)
 
-  expect warnings(history, past, day(last_day)).size == if is_right { 0 } else { 1 }
+  expect for_predict(history, past, day(last_day)).size == if is_right { 0 } else { 1 }
 }
 
 // Works out from the files the day on which a waiting disk started again, if that needs a warning.
@@ -161,7 +162,29 @@ test "exactly the waiting disks that no failure explains are named, just before 
     Text("{name} started again on {start}, with no failure listed: check its readings")
   })
 
-  lines = warnings(history_from(files), drawn.past(), newest.day).map(line => Text("{line}"))
+  lines = for_predict(history_from(files), drawn.past(), newest.day).map(line => Text("{line}"))
   expect lines.count(line => line.contains("started again")) == expected.size
   expect lines[..lines.size - 1].last_items(expected.size) == expected
+}
+
+// "a" is read until `last_read`, and never again. The collector misses the nights that are marked.
+test "a failure is questioned exactly when three files came after its name's last reading" (
+  last_read: Days,
+  lateness: Days,
+  is_missed: [Bool; 12],
+) {
+  var history = History()
+  for number in 0..=last_read + 12 {
+    if is_missed.get(number - last_read - 1) == true { continue }
+    name: DiskName = if number <= last_read { "a" } else { "spare" }
+    history.record(CounterFile { day: day(number), disks: Map.of_pairs([(name, counters_of(0))]) })
+  }
+
+  failed = day(last_read + 1 + lateness)
+  late =
+    "\"a\" is listed as failing on {failed}, but was last read on {day(last_read)}: check the date"
+  files_between = is_missed.first_items(lateness).count(missed => not missed)
+  expected: List<Text> = if files_between >= 3 { [late] } else { [] }
+  doubts = for_replay(history, [DiskFailure { date: failed, disk: "a" }])
+  expect doubts.map(line => Text("{line}")) == expected
 }
