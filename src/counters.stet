@@ -2,6 +2,7 @@
 import csv
 import time { Date }
 import ./columns
+import ./dates
 
 // Whatever the collector calls a disk, such as its bay or its serial number.
 pub type DiskName = Text where not it.is_empty(), "can't be blank"
@@ -47,7 +48,6 @@ pub type Problem =
   | no_readings
   | mixed_days(Date, Date)
   | repeated_disk(DiskName)
-  | future_day(Date)
 
 pub Problem is Shown {
   fn text(self) -> LogLine {
@@ -59,16 +59,8 @@ pub Problem is Shown {
       :no_readings => "it has no readings"
       :mixed_days(one, other) => "it has readings for both {one} and {other}"
       :repeated_disk(disk) => "it has two readings for {disk}"
-      :future_day(day) => "the date {day} is in the future"
     }
   }
-}
-
-// One day ahead is allowed, since the shop's time zone may be ahead of UTC.
-pub fn refuse_future(day: Date, today_in_utc: Date) {
-  claim fails == (time.days_between(today_in_utc, day) >= 2)
-
-  if time.days_between(today_in_utc, day) > 1 { fail Problem.future_day(day) }
 }
 
 // This takes bytes, so that a cut inside a character is reported as a cut.
@@ -166,7 +158,7 @@ fn from_rows(rows: [Row], today_in_utc: Date) -> CounterFile {
 
   // A file from the future would stay the latest for good. Its counters would soon be behind those
   // of the real days, so every disk would look newly replaced, and none would get a prediction.
-  refuse_future(day, today_in_utc)
+  dates.refuse_future(day, today_in_utc)
 
   var disks = Map<DiskName, Counters>()
   for at, row in rows {

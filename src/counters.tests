@@ -27,7 +27,7 @@ test "a file has one day, and one reading for each disk" {
 
 test "a file may be for tomorrow in UTC, but no later" {
   expect parse_rows("2020-01-11,a,0,0,1,30\n").day == day(11)
-  expect parse_rows("2020-01-12,a,0,0,1,30\n") fails Problem.future_day(_)
+  expect parse_rows("2020-01-12,a,0,0,1,30\n") fails dates.FutureDate { .. }
 }
 
 test "a cell that isn't valid is refused, with its line" {
@@ -87,7 +87,7 @@ test "of several faults, a bad cell comes first, then the first blank row or tab
   expect parse_rows("{future}{blank}{tab}") fails Problem.blank_row(3)
   expect parse_rows("{future}{tab}{blank}") fails Problem.tab_for_number(3)
   expect parse_rows(blank) fails Problem.blank_row(2)
-  expect parse_rows("{future}{future}2020-01-03,a,0,0,1,30\n") fails Problem.future_day(_)
+  expect parse_rows("{future}{future}2020-01-03,a,0,0,1,30\n") fails dates.FutureDate { .. }
 }
 
 test "a file has to end with a line break, whatever else is wrong with it" {

@@ -3,6 +3,7 @@ import csv
 import time { Date }
 import ./columns
 import ./counters { DiskName }
+import ./dates
 import ./lives { Life, are_in_order }
 
 pub data DiskFailure { date: Date, disk: DiskName }
@@ -32,7 +33,7 @@ pub fn parse(text: Str, today_in_utc: Date) -> List<DiskFailure> {
   failures = csv.decode<DiskFailure>(readable, ',', csv.RecordOptions { trim_cells: true })
 
   // A mistyped year would mark a working disk as failed, and so leave it without a prediction.
-  for failure in failures { counters.refuse_future(failure.date, today_in_utc) }
+  for failure in failures { dates.refuse_future(failure.date, today_in_utc) }
   failures
 }
 

@@ -17,17 +17,15 @@ test "a row of empty cells is skipped, since spreadsheets write those" {
 
 test "a failure in the future is refused" {
   expect parse("date,disk\n2020-01-11,sda\n", day(10)).size == 1
-  expect parse(
-    "date,disk\n2020-01-03,sda\n2020-01-12,sdb\n",
-    day(10),
-  ) fails counters.Problem.future_day(_)
-  expect parse("date,disk\n2200-01-03,sda\n", day(10)) fails counters.Problem.future_day(_)
+  one_too_late = "date,disk\n2020-01-03,sda\n2020-01-12,sdb\n"
+  expect parse(one_too_late, day(10)) fails dates.FutureDate { .. }
+  expect parse("date,disk\n2200-01-03,sda\n", day(10)) fails dates.FutureDate { .. }
 }
 
 test "of several faults, a bad cell comes first, and then the first date in the future" {
   future = "date,disk\n2020-01-13,sda\n2020-01-12,sdb\n"
   expect parse("{future}2020-02-30,sdc\n", day(10)) fails csv.RecordError { line: 4, .. }
-  expect parse(future, day(10)) fails counters.Problem.future_day(day(13))
+  expect parse(future, day(10)) fails dates.FutureDate { day: day(13) }
 }
 
 test "more columns change nothing, unless they repeat one that's used" (extras: List<Extra>) {

@@ -1,0 +1,15 @@
+// Rules about dates that several modules share.
+import time { Date }
+
+pub data FutureDate { day: Date }
+
+pub FutureDate is Shown {
+  fn text(self) -> LogLine { "the date {@day} is in the future" }
+}
+
+// One day ahead is allowed, since the shop's time zone may be ahead of UTC.
+pub fn refuse_future(day: Date, today_in_utc: Date) {
+  claim fails == (time.days_between(today_in_utc, day) >= 2)
+
+  if time.days_between(today_in_utc, day) > 1 { fail FutureDate { day } }
+}
