@@ -1,7 +1,7 @@
 // Reads the file of health counters that the collector writes each night.
 import csv
 import time { Date }
-import ./columns
+import ./csv_file
 import ./dates
 
 // Whatever the collector calls a disk, such as its bay or its serial number.
@@ -78,7 +78,7 @@ pub fn parse(contents: [u8], today_in_utc: Date) -> CounterFile {
 }
 
 fn parse_text(text: Str, today_in_utc: Date) -> CounterFile {
-  claim columns.tell_apart failed _
+  claim csv_file.tell_apart failed _
     or csv.decode<Row> failed _
     or refuse_bad_blanks failed _
     or any csv.decode<Row> returned rows {
@@ -91,14 +91,13 @@ fn parse_text(text: Str, today_in_utc: Date) -> CounterFile {
 
   // Every row below the heading becomes a reading. An empty line isn't a row.
   claim if succeeds {
-    last columns.tell_apart returned whole
+    last csv_file.tell_apart returned whole
       and result.disks.size == csv.table_of(csv.without_bom(whole.bytes, true), ',').size - 1
   }
 
-  readable = columns.tell_apart(text, csv.column_names<Row>())
-  rows = csv.decode<Row>(readable, ',', csv.RecordOptions { trim_cells: true })
-  refuse_bad_blanks(readable)
-  from_rows(rows, today_in_utc)
+  decoded = csv_file.decode<Row>(text)
+  refuse_bad_blanks(decoded.text)
+  from_rows(decoded.rows, today_in_utc)
 }
 
 // Refuses what `csv.decode` lets through. It skips a row of empty cells, and its `trim_cells` takes

@@ -1,7 +1,7 @@
 // The operator's list of disks that have failed, and which life each of those failures ended.
 import csv
 import time { Date }
-import ./columns
+import ./csv_file
 import ./counters { DiskName }
 import ./dates
 import ./lives { Life, are_in_order }
@@ -22,15 +22,14 @@ pub fn parse(text: Str, today_in_utc: Date) -> List<DiskFailure> {
 
   // A list that reads as CSV is only refused for such a date.
   claim if fails {
-    columns.tell_apart failed _
+    csv_file.tell_apart failed _
       or csv.decode<DiskFailure> failed _
       or any csv.decode<DiskFailure> returned rows {
         any row in rows { time.days_between(today_in_utc, row.date) >= 2 }
       }
   }
 
-  readable = columns.tell_apart(text, csv.column_names<DiskFailure>())
-  failures = csv.decode<DiskFailure>(readable, ',', csv.RecordOptions { trim_cells: true })
+  failures = csv_file.decode<DiskFailure>(text).rows
 
   // A mistyped year would mark a working disk as failed, and so leave it without a prediction.
   for failure in failures { dates.refuse_future(failure.date, today_in_utc) }
