@@ -40,6 +40,9 @@ data Row {
 
 Row is csv.Csv
 
+// The columns whose cells may be blank. A test checks these against Row's fields.
+type OptionalColumn = pending_sectors | temperature
+
 pub type Problem =
   | cut_short
   | not_utf8
@@ -80,7 +83,7 @@ pub fn parse(contents: [u8], today_in_utc: Date) -> CounterFile {
 fn parse_text(text: Str, today_in_utc: Date) -> CounterFile {
   claim csv_file.tell_apart failed _
     or csv.decode<Row> failed _
-    or refuse_bad_blanks failed _
+    or refuse_bad_rows failed _
     or any csv.decode<Row> returned rows {
       if is_valid(rows, today_in_utc) {
         succeeds and result == from_rows(rows, today_in_utc)
@@ -96,13 +99,12 @@ fn parse_text(text: Str, today_in_utc: Date) -> CounterFile {
   }
 
   decoded = csv_file.decode<Row>(text)
-  refuse_bad_blanks(decoded.text)
+  refuse_bad_rows(decoded.text)
   from_rows(decoded.rows, today_in_utc)
 }
 
-// Refuses what `csv.decode` lets through. It skips a row of empty cells, and its `trim_cells` takes
-// off tabs, though only spaces make a cell blank.
-fn refuse_bad_blanks(text: Str) {
+// Refuses the first row that decoding let through, but shouldn't have.
+fn refuse_bad_rows(text: Str) {
   spec whole = csv.without_bom(text.bytes, true)
   spec body = csv.after_records(whole, ',', false, 1)
 
@@ -116,15 +118,27 @@ fn refuse_bad_blanks(text: Str) {
     invariant csv.filled_rows(body, ',') - csv.filled_rows(reader.remaining(), ',')
       >= csv.table_of(whole, ',').size - 1 - csv.table_of(reader.remaining(), ',').size
 
-    if reader.row.all(cell => cell.is_empty()) { fail Problem.blank_row(reader.line) }
-    for at, cell in reader.row {
-      is_tab = cell.has('\t') and cell.is_blank()
-      if is_tab and reader.names[at].trim() is "pending_sectors" | "temperature" {
-        fail Problem.tab_for_number(reader.line)
-      }
-    }
+    if is_all_empty(reader.row) { fail Problem.blank_row(reader.line) }
+    if has_tab_for_number(reader.row, reader.names) { fail Problem.tab_for_number(reader.line) }
   }
 }
+
+// Decoding skips such a row, though it may be a disk that the collector couldn't read.
+fn is_all_empty(row: [Text]) -> Bool { row.all(cell => cell.is_empty()) }
+
+// Decoding takes a tab for a blank, though only spaces make one.
+fn has_tab_for_number(row: [Text], names: [Text]) -> Bool {
+  for at, cell in row {
+    if cell.has('\t') and cell.is_blank() and is_optional(names[at]) { return true }
+  }
+
+  false
+}
+
+// csv_file.stet only trims spaces and tabs, since it has to find just the columns that are decoded.
+// This trims line breaks and form feeds too, so it also takes in an ignored column whose name only
+// differs by those. Trimming both alike would change which files are accepted.
+fn is_optional(name: Str) -> Bool { OptionalColumn.from_name(name.trim()) is not none }
 
 spec fn is_valid(rows: [Row], today_in_utc: Date) -> Bool {
   rows.size > 0

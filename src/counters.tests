@@ -54,6 +54,19 @@ test "pending sectors and the temperature may be empty, or have only spaces" {
   expect file.disks["b"] == counters_of(300, reallocated: 1, pending: 2, temperature: none)
 }
 
+test "the optional columns are exactly those in which a blank is accepted" {
+  var cells: List<Text> = ["2020-01-03", "a", "0", "0", "1", "30"]
+  columns = csv.column_names<Row>()
+  at = each(0..columns.size)
+  cells[at] = ""
+  text = "{columns.join(",")}\n{cells.join(",")}\n"
+  if is_optional(columns[at]) {
+    expect parse(text, day(10)).count_blanks() == 1
+  } else {
+    expect parse(text, day(10)) fails csv.RecordError { line: 2, .. }
+  }
+}
+
 test "a missing column or cell isn't a blank" {
   column = each("pending_sectors", "temperature")
   text = header.replace(column, "other") + "2020-01-03,a,0,0,1,30\n"
