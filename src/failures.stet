@@ -53,6 +53,24 @@ pub spec fn belongs_to(failure: DiskFailure, name: DiskName, lives: [Life], life
   }
 }
 
+// This is the only code that decides which disk a failure belongs to. It goes by first readings:
+// the failure is after this disk's, and not after its replacement's.
+fn is_owner(failure: DiskFailure, name: DiskName, lives: [Life], at: Size) -> Bool {
+  require at < lives.size
+
+  claim if are_in_order(lives) { result == belongs_to(failure, name, lives, lives[at]) }
+
+  // If any of this disk's readings is the last one before the failure, it's this one.
+  spec own = lives[at].readings.last_where(reading => reading.day < failure.date)
+  prove if own is some(last) {
+    every reading in lives[at].readings { not (last.day < reading.day < failure.date) }
+  }
+
+  failure.disk == name
+    and lives[at].first().day < failure.date
+    and (at + 1 == lives.size or failure.date <= lives[at + 1].first().day)
+}
+
 // Returns the position in `lives` of the disk that a failure is put down to.
 pub fn find_owner(failure: DiskFailure, lives: [Life]) -> Size? {
   proved require are_in_order(lives)
@@ -61,13 +79,11 @@ pub fn find_owner(failure: DiskFailure, lives: [Life]) -> Size? {
     (result == at) == belongs_to(failure, failure.disk, lives, lives[at])
   }
 
-  prove every at in 0..lives.size {
-    belongs_to(failure, failure.disk, lives, lives[at]) == spans(lives, at, failure.date)
-  } by {
-    owner_by_first_readings(failure, failure.disk, lives, at)
+  for at in reverse 0..lives.size {
+    if is_owner(failure, failure.disk, lives, at) { return at }
   }
 
-  lives.find_last_where(life => life.first().day < failure.date)
+  none
 }
 
 // Returns the day on which `lives[at]` failed, if it did.
@@ -86,21 +102,7 @@ pub fn day_of(failures: [DiskFailure], name: DiskName, lives: [Life], at: Size) 
     }
   }
 
-  prove every failure in failures {
-    belongs_to(failure, name, lives, lives[at])
-      == (failure.disk == name and spans(lives, at, failure.date))
-  } by {
-    owner_by_first_readings(failure, name, lives, at)
-  }
-
-  first_read = lives[at].first().day
-  next_first_read = lives.get(at + 1).map(next => next.first().day)
-  own = failures.filter(
-    failure => failure.disk == name
-      and failure.date > first_read
-      and not (next_first_read is some(day) and failure.date > day)
-  )
-
+  own = failures.filter(failure => is_owner(failure, name, lives, at))
   own.map(failure => failure.date).min()
 }
 
@@ -134,30 +136,7 @@ pub proof fn none_is_lost(failure: DiskFailure, lives: [Life]) {
   claim any at in 0..lives.size { day_of([failure], failure.disk, lives, at) == failure.date }
 
   if lives.find_last_where(life => life.first().day < failure.date) is some(at) {
-    owner_by_first_readings(failure, failure.disk, lives, at)
+    prove is_owner(failure, failure.disk, lives, at)
     prove day_of([failure], failure.disk, lives, at) == failure.date
-  }
-}
-
-// The day is after this disk's first reading, and not after its replacement's.
-spec fn spans(lives: [Life], at: Size, day: Date) -> Bool {
-  at < lives.size
-    and lives[at].first().day < day
-    and (at + 1 == lives.size or day <= lives[at + 1].first().day)
-}
-
-proof fn owner_by_first_readings(failure: DiskFailure, name: DiskName, lives: [Life], at: Size) {
-  require are_in_order(lives), at < lives.size
-
-  claim belongs_to(failure, name, lives, lives[at])
-    == (failure.disk == name and spans(lives, at, failure.date))
-
-  if lives[at].readings.last_where(reading => reading.day < failure.date) is some(own) {
-    prove every reading in lives[at].readings { not (own.day < reading.day < failure.date) }
-    prove if spans(lives, at, failure.date) {
-      every other in lives {
-        every reading in other.readings { not (own.day < reading.day < failure.date) }
-      }
-    }
   }
 }
