@@ -13,3 +13,10 @@ pub fn refuse_future(day: Date, today_in_utc: Date) {
 
   if time.days_between(today_in_utc, day) > 1 { fail FutureDate { day } }
 }
+
+// The days are oldest first, and none is there twice.
+pub spec fn is_rising(days: [Date]) -> Bool {
+  every j in 0..days.size {
+    every i in 0..j { days[i] < days[j] }
+  }
+}

@@ -1,8 +1,8 @@
 // The operator's list of disks that have failed, and which life each of those failures ended.
 import csv
 import time { Date }
-import ./csv_file
 import ./counters { DiskName }
+import ./csv_file
 import ./dates
 import ./lives { Life, are_in_order }
 
@@ -50,6 +50,20 @@ pub spec fn belongs_to(failure: DiskFailure, name: DiskName, lives: [Life], life
     own.day < failure.date and every other in lives {
       every reading in other.readings { not (own.day < reading.day < failure.date) }
     }
+  }
+}
+
+// Returns the dates of the failures that belong to one disk.
+pub spec fn own_failures(past: [DiskFailure], name: DiskName, lives: [Life], life: Life) -> [Date] {
+  past.filter(failure => belongs_to(failure, name, lives, life)).map(failure => failure.date)
+}
+
+// `day` is none exactly when there are no `days`.
+pub spec fn is_earliest(day: Date?, days: [Date]) -> Bool {
+  if day is some(first) {
+    days.has(first) and days.all(other => first <= other)
+  } else {
+    days.size == 0
   }
 }
 

@@ -3,6 +3,7 @@ import bytes { Bytes }
 import time { Date }
 import ./blanks { Entry }
 import ./counters { CounterFile, Counters, DiskName }
+import ./dates { is_rising }
 import ./lives { Life, Reading }
 
 // The readings of replaced disks are kept, since the model learns from them, and since a corrected
@@ -111,9 +112,7 @@ pub fn History.newest_day(self) -> Date? {
 
 pub fn History.days_from(self, first: Date) -> List<Date> {
   claim every day: Date { result.has(day) == (@days.has(day) and day >= first) }
-  claim every j in 0..result.size {
-    every i in 0..j { result[i] < result[j] }
-  }
+  claim is_rising(result)
 
   @days.keys().filter(day => day >= first).sorted()
 }
@@ -170,10 +169,7 @@ fn History.entries_of(self, name: DiskName) -> List<Entry> {
   }
 
   days = @days.keys().sorted()
-  prove every j in 0..days.size {
-    every i in 0..j { days[i] < days[j] }
-  }
-
+  prove is_rising(days)
   days.filter_map(day => Entry { day, counters: try @days[day].get(name) })
 }
 
@@ -191,7 +187,7 @@ pub fn History.readings_of(self, name: DiskName) -> List<Reading> {
 // Returns the disks that have had this name, oldest first.
 pub fn History.lives_of(self, name: DiskName) -> List<Life> {
   claim result.flat_map(life => life.readings) == @readings_of(name)
-  claim every i in 1..result.size { lives.has_fallen(result[i - 1].latest(), result[i].first()) }
+  claim lives.are_split(result)
   claim lives.are_in_order(result)
 
   lives.split(@readings_of(name))

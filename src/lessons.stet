@@ -1,7 +1,7 @@
 // Says, for the claims in training.stet, what the model has to be taught. None of this is built.
 import time { Date }
 import ./counters { DiskName }
-import ./failures { DiskFailure }
+import ./failures { DiskFailure, own_failures }
 import ./lives { Life, Reading }
 import ./model { Example }
 import ./training { Horizon }
@@ -25,12 +25,6 @@ pub spec fn of_name(
   horizon: Horizon,
 ) -> [Lesson] {
   lives.flat_map(life => of_life(life, own_failures(past, name, lives, life), horizon))
-}
-
-pub spec fn own_failures(past: [DiskFailure], name: DiskName, lives: [Life], life: Life) -> [Date] {
-  past
-    .filter(failure => failures.belongs_to(failure, name, lives, life))
-    .map(failure => failure.date)
 }
 
 // Here and below, `failed` has the dates of the disk's own failures.

@@ -67,6 +67,11 @@ pub spec fn are_in_order(lives: [Life]) -> Bool {
   }
 }
 
+// A counter has gone backwards between each disk and the next.
+pub spec fn are_split(lives: [Life]) -> Bool {
+  every i in 1..lives.size { has_fallen(lives[i - 1].latest(), lives[i].first()) }
+}
+
 // Divides the readings that share a name into lives, oldest first.
 pub fn split(readings: [Reading]) -> List<Life> {
   proved require is_one_a_day(readings)
@@ -76,7 +81,7 @@ pub fn split(readings: [Reading]) -> List<Life> {
   claim are_in_order(result)
 
   // A history only starts again where a counter has gone backwards.
-  claim every i in 1..result.size { has_fallen(result[i - 1].latest(), result[i].first()) }
+  claim are_split(result)
 
   var lives = List<Life>(), start = 0
   for at, reading in readings {

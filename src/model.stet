@@ -16,7 +16,8 @@ pub data Example { summary: Summary, failed_soon: Bool }
 // A trained model, which stays in Python.
 pub foreign type Model
 
-// Training may take seconds, but the command has nothing else to do, so it has no `within`.
+// Training takes over a minute for five years of 1,000 disks, and longer for more. The command has
+// nothing else to do meanwhile, so it has no `within`.
 pub port Logistic {
   // With only one outcome among the examples, no weights fit best.
   Model.train(examples: [Example]) readonly -> Model fails glue.LibraryError

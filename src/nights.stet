@@ -1,10 +1,11 @@
 // Replays past nights, and records the probability that each disk would have had on each of them.
 import time { Date }
 import ./counters { DiskName }
+import ./dates { is_rising }
 import ./failures { DiskFailure }
 import ./forecast { Untrainable }
 import ./history { Disk, History }
-import ./lives { Life, are_in_order, has_fallen }
+import ./lives { Life, are_in_order, are_split }
 import ./model { Logistic, Model }
 import ./tracks {
   Score, Track, are_apart, are_scored, has_each, is_due_on, is_in_order, is_track, known_readings,
@@ -179,14 +180,4 @@ fn due_on(night: Date, name: DiskName, lives: [Life], at: Size, past: [DiskFailu
   disk = Disk { name, life: try lives[at].known_on(night) }
   proof known_so_far(lives, at, night, disk.life.readings.size)
   if forecast.standing(disk, failures.known_on(past, night)) is :ready { disk.life } else { none }
-}
-
-spec fn are_split(lives: [Life]) -> Bool {
-  every i in 1..lives.size { has_fallen(lives[i - 1].latest(), lives[i].first()) }
-}
-
-spec fn is_rising(nights: [Date]) -> Bool {
-  every j in 0..nights.size {
-    every i in 0..j { nights[i] < nights[j] }
-  }
 }

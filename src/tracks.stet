@@ -2,12 +2,10 @@
 // Throughout, `lives` are all of the disks that have had one name.
 import time { Date }
 import ./counters { DiskName }
-import ./failures { DiskFailure, belongs_to }
+import ./failures { DiskFailure, belongs_to, is_earliest, own_failures }
 import ./forecast { Probability }
-import ./lessons { own_failures }
 import ./lives { Life, Reading, are_in_order, has_fallen }
 import ./model { Logistic }
-import ./training { is_earliest }
 import ./week
 
 pub data Score { night: Date, probability: Probability }

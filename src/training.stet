@@ -1,9 +1,9 @@
 // Turns the history and the past failures into examples for the model to learn from.
 import time { Date }
 import ./counters { DiskName }
-import ./failures { DiskFailure }
+import ./failures { DiskFailure, is_earliest, own_failures }
 import ./history { History }
-import ./lessons { has_failed_soon, has_survived, own_failures, teaches }
+import ./lessons { has_failed_soon, has_survived, teaches }
 import ./lives { Life, are_in_order }
 import ./model { Example }
 import ./week
@@ -53,14 +53,6 @@ fn examples_of_name(
   }
 
   found
-}
-
-pub spec fn is_earliest(day: Date?, days: [Date]) -> Bool {
-  if day is some(first) {
-    days.has(first) and days.all(other => first <= other)
-  } else {
-    days.size == 0
-  }
 }
 
 fn examples_of_life(life: Life, failed_on: Date?, horizon: Horizon) -> List<Example> {
