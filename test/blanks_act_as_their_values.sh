@@ -1,6 +1,7 @@
 #!/bin/sh
-# Runs the built program, $PROGRAM, on README.md's shop with a third of its pending sectors and
-# temperatures left blank, and on the same shop with their values written in.
+# Checks that the built program, $PROGRAM, gives the same answers for README.md's shop with a third
+# of its pending sectors and temperatures left blank as it does with their values written in, and
+# that its warnings count every blank.
 set -eu
 
 python3 "$(dirname "$0")/make_shop.py" . 200 365

@@ -1,5 +1,6 @@
 #!/bin/sh
-# Runs the built program, $PROGRAM, on README.md's shop, and replays its last six months.
+# Checks that the built program, $PROGRAM, quickly replays six months of README.md's shop at 1,001
+# thresholds, changes no file, and gives totals that agree with the failures and with --by-disk.
 set -eu
 
 python3 "$(dirname "$0")/make_shop.py" . 200 365

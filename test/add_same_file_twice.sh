@@ -1,5 +1,6 @@
 #!/bin/sh
-# Runs the built program, $PROGRAM, on real files in an empty folder.
+# Checks that the built program, $PROGRAM, saves a real history file, and that adding the same
+# counter file to it twice leaves one reading.
 set -eu
 
 echo 'date,disk,reallocated_sectors,pending_sectors,power_on_hours,temperature

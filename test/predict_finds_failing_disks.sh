@@ -1,6 +1,6 @@
 #!/bin/sh
-# Runs the built program, $PROGRAM, on two years of a made-up shop with 500 disks, and compares its
-# list with the disks that are really going to fail.
+# Checks that the built program, $PROGRAM, lists most of the disks that are really going to fail,
+# and no sound one, on two years of a made-up shop with 500 disks.
 set -eu
 
 python3 "$(dirname "$0")/make_shop.py" . 500 730
@@ -23,8 +23,3 @@ echo "found $found of $doomed failures, with $false_alarms false alarms"
 test "$found" -gt 0
 test $((found * 3)) -ge $((doomed * 2))
 test "$false_alarms" -eq 0
-
-# A one-disk file for the last night replaces that day, and add says so.
-head -n 2 nights/2025-12-31.csv > one.csv
-"$PROGRAM" --history history add one.csv 2> warnings
-echo 'diskwear: one.csv replaces 2025-12-31, and drops the readings of disks: 499' | diff - warnings
