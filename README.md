@@ -1,19 +1,19 @@
 # Disk Wear Predictor
-`diskwear` keeps a daily history of each disk's health counters. It trains a small logistic model in
-Python on the disks that have failed before, and lists the disks that are likely to fail soon.
+`diskwear` warns a small hosting shop before its disks fail. Each night, you give it a file of every
+disk's health counters. It learns from the disks that have failed before, with a small logistic
+model in Python, and lists the ones that are likely to fail soon.
 
 ## Try it
 Building needs Python 3.11 or later and a C compiler. Ship the whole of out/, which includes Python.
+These commands build it, make up a year of records for 200 disks, add those to a history, and list
+the disks that have at least an 80% chance of failing within 30 days:
 
     stet release -o out/diskwear
-
-This makes up a year of records for 200 disks, adds them to a history, and asks what's at risk:
-
     python3 test/make_shop.py data 200 365
     out/diskwear --history data/history add data/nights/*.csv
     out/diskwear --history data/history predict --failures data/failures.csv --threshold 0.8
 
-It prints:
+The last one prints:
 
     diskwear: no readings since 2025-12-31: check the collector
     diskwear: disks still waiting for 7 days of readings: 2
@@ -22,12 +22,48 @@ It prints:
     host15/bay1       0.9224  2025-12-31
     host22/bay1       0.8873  2025-12-31
 
+The first two lines are [warnings](#warnings). One is there because the made-up records end in 2025.
+The other counts two disks that were just replaced, since a disk gets no prediction until it has
+readings from seven separate days. A disk is taken to have been replaced when its reallocated
+sectors or power-on hours fall.
+
 In a real shop, add the collector's old files once, so that the model has failures to learn from.
 Then run `add` and `predict` each night.
 
+## Commands
+| Command | What it does |
+|-|-|
+| `add FILE...` | It adds counter files, in any order of days. A later file for a day replaces that whole day, so **a night's disks all belong in one file.** If any file is bad, none is added. |
+| `disks` | It shows how many days of readings each disk has since it was last replaced. |
+| `predict --failures FILE --threshold P` | It trains the model, and lists the disks whose probability of failing soon is P or more, likeliest first and then by name. If there are none, it prints no table. |
+| `replay --failures FILE --from DATE --threshold P...` | It shows what each threshold would have caught on past nights. |
+
+Each command needs `--history FILE`. Soon means within 30 days of a disk's last reading, unless you
+give `--within DAYS`. An option that takes a value may only be given once, except for `replay`'s
+`--threshold`. Errors go to standard error, with exit code 1, or 2 for a wrong command line.
+
+## Files
+Both kinds are CSV with a heading. Columns may be in any order, and other columns are ignored. No
+date may be later than tomorrow in UTC.
+
+A **counter file** has one day's readings, with one row for each disk, and ends with a line break.
+The numbers are whole, and the temperature is in °C. A disk's name can be anything that stays the
+same, such as its bay.
+
+    date,disk,reallocated_sectors,pending_sectors,power_on_hours,temperature
+    2025-12-31,host4/bay4,112,3,20544,38
+
+Only `pending_sectors` and `temperature` may be blank. A blank stands for the disk's latest value on
+an earlier day since it was replaced. If there's none, it stands for 0 pending sectors or 35 °C.
+
+The **list of failures** is yours to keep. Give the day that each disk failed. A date that's late,
+or after the first reading of the disk's replacement, spoils the model.
+
+    date,disk
+    2025-11-18,host9/bay7
+
 ## Choosing a threshold
-`replay` shows what each threshold would have done. Pick a date that has some failures before it, to
-learn from, and some after it, to try the model on:
+Give `replay` a date that has some failures before it, to learn from, and some after it:
 
     out/diskwear --history data/history replay --failures data/failures.csv --from 2025-07-01 \
       --threshold 0.005 --threshold 0.1 --threshold 0.8 --threshold 0.98
@@ -40,100 +76,41 @@ It prints:
        0.8000      17       0             0          5               30
        0.9800      11       6             0          0               12
 
-Choose one that misses few disks and gives you time to act, with no more false alarms than you can
-afford. Here that's 0.8, since 0.005 would have pulled 85 good disks, and 0.98 missed six failures.
-To see which disks are behind a row, give that one threshold and `--by-disk`. For 0.1, it begins:
+Here 0.8 is best, since 0.005 would have pulled 85 good disks, and 0.98 missed six failures. The
+last column is the median for the caught disks. To see the disks behind a row, give that one
+threshold and `--by-disk`.
 
-    DISK         FIRST READ  OUTCOME      LISTED      FAILED
-    host10/bay4  2025-01-01  false alarm  2025-11-30  -
-    host11/bay4  2025-01-01  caught       2025-11-09  2025-12-09
-
-The model is trained once, on the readings and failures dated on or before `--from`. Each of the
-history's days from then on gets its list by `predict`'s rules, from what was known that night.
-
-| Outcome | The disk |
+| Outcome | What it means, with the usual `--within 30` |
 |-|-|
-| caught | failed, and was listed from one day to the horizon (`--within`) before that. Its warning runs from the first such night, which is LISTED. |
-| missed | failed, and wasn't caught, even if it never had its week of readings. |
-| false alarm | didn't fail, and was read again at least the horizon after its first listing, which is LISTED. |
-| undecided | didn't fail, and was listed, but wasn't read that long after. |
+| caught | The disk failed, and was listed 1 to 30 days before. Its warning runs from the first such night. |
+| missed | It failed, and wasn't caught, even if it never had its week of readings. |
+| false alarm | It didn't fail, and was read again at least 30 days after its first listing. |
+| undecided | It was listed and didn't fail, but wasn't read that long after. You may have pulled it. |
 
-A disk and its replacement count as two. A disk is left out if it failed on or before `--from`, or
-if it neither failed nor was listed. Failures after the history's newest day are ignored. DAYS OF
-WARNING is the median for the caught disks, or the lower of the two middle values.
+`replay` trains once, on what was known on the `--from` date, and then lists each night's disks by
+`predict`'s rules. `predict` trains again each night, so its probabilities will differ.
 
-- **A disk that you pulled on a warning may be undecided,** since it didn't stay long enough to fail
-  or to prove sound. So may one that was first listed near the end of the history.
-- **The nightly `predict` learns from more than the replay does.** It trains again each night, on
-  all that's known by then, so its probabilities will differ from the replay's.
+## Warnings
+Warnings go to standard error, in this order, and don't change the exit code. `add` gives two:
+- `one.csv replaces 2025-12-31, and drops the readings of disks: 199` means that the file lacks
+  disks which that day had.
+- `night.csv has blank cells: 3` counts a file's blanks.
 
-## Commands
-| Command | What it does |
-|-|-|
-| `add FILE...` | Adds counter files, in any order of days. A file for a day that's already there replaces that whole day. If any file is bad, none is added. |
-| `disks` | Shows how many days of readings each disk has since it was last replaced. |
-| `predict --failures FILE --threshold P` | Trains the model, and lists the disks whose probability of failing within 30 days is P or more, likeliest first. `--within DAYS` changes the 30, and `--threshold 0` shows every probability. |
-| `replay --failures FILE --from DATE --threshold P...` | Replays the nights from DATE on, as above. Repeat `--threshold` for each one to try, from 0 to 1 with at most four decimal places. It takes `--within DAYS` too, and `--by-disk` with one threshold. It fails if DATE is after the newest day, or if it can't train on what was known then. |
-
-Each needs `--history FILE`. The exit code is 0 whether or not disks are listed, 1 for a failure and
-2 for a wrong command line. That includes giving an option that takes a value twice, even with the
-same value, except for `replay`'s `--threshold`. Warnings and errors go to standard error.
-
-**A night's disks all belong in one file,** since a second file replaces the whole day. For each file
-that lacks disks which its day had just before, from the history or from an earlier argument, `add`
-warns `one.csv replaces 2025-12-31, and drops the readings of disks: 199`. It still exits with 0.
-
-After those warnings comes one for each file that has blank cells (see Files), in the order of the
-arguments, as in `night.csv has blank cells: 3`. That exits with 0 too.
-
-`predict` warns when readings stop coming, at any threshold, and even if it can't train:
-- `no readings since 2025-12-31: check the collector`, if the history's newest day is three or more
-  days before today in UTC.
-- `host3/bay1 has not been read since 2025-12-20`, for each disk whose last reading is 3 to 30 days
-  before the history's newest day, in order of name. That leaves out a disk that gets no prediction
-  because it's listed as having failed. **After 30 days a disk is taken to be retired, and the
-  warning stops.**
-
-One bad reading, such as a row of zeros, makes a disk start again and leave the list for a week. So
-`predict` names each waiting disk that replaced one with no listed failure, unless it's retired:
-`host4/bay4 started again on 2026-01-01, with no failure listed: check its readings`. These come in
-order of name, just before the count of waiting disks, and even if it can't train. Add a corrected
-file for that day, or list the failure.
-
-## Files
-Both are CSV with a heading. Columns may be in any order, and other columns are ignored, even if
-they share a name. A repeat of a column that's used makes the file bad.
-
-A **counter file** has one day's readings, a row for each disk. The numbers are whole, and the
-temperature is in °C. A disk's name can be anything that stays the same, such as its bay.
-
-    date,disk,reallocated_sectors,pending_sectors,power_on_hours,temperature
-    2025-12-31,host4/bay4,112,3,20544,38
-
-It has to end with a line break, LF or CRLF, or it's refused as one that may have been cut short.
-**A cut between rows can't be seen,** since it looks like a night with fewer disks.
-
-`pending_sectors` and `temperature` may be **blank**, which means empty or only spaces. The row still
-counts as a reading. A blank in the other four columns, a missing cell or text such as `n/a` makes
-the file bad. So does a row with every cell blank, though an empty line is skipped.
-- A blank stands for the disk's latest value in that column on an earlier day, however long ago.
-- If there's none, blank pending sectors stand for 0, and a blank temperature for 35.
-- **Nothing is carried across a replacement,** so a new disk never takes on the old one's values.
-- That goes by the days, and not by when the files were added. Adding or correcting an earlier day
-  changes what the later blanks stand for.
-
-The **list of failures** is yours to keep. It needn't end with a line break, and a row of empty
-cells is skipped. Give the day that the disk failed, which mustn't be after its replacement's first
-reading. A later date blames the replacement, and spoils the model. `predict` warns of that once the
-replacement has a week of readings after the date.
-
-    date,disk
-    2025-11-18,host9/bay7
-
-A late date spoils the model even if the replacement has a name of its own. So `predict` and
-`replay` warn if the history has files for three or more days between a failure and that name's last
-reading before it, as in `"sn7" is listed as failing on 2025-12-23, but was last read on 2025-12-08:
-check the date`. The date is still taken at its word.
+`predict` gives the rest, even if it can't train. `replay` only gives the three about failures.
+- `no readings since 2025-12-31: check the collector` means that the history's newest day is three
+  or more days before today in UTC.
+- `host3/bay1 has not been read since 2025-12-20` names a disk that's 3 to 30 days behind the newest
+  day, and isn't listed as having failed. **After 30 days it's taken to be retired, and this stops.**
+- A failure gets the first of these that applies, and is still believed:
+  - `"sn7" has no readings before its failure on 2025-12-23` may mean that the name is mistyped.
+  - `… but the disk that was first read on 2025-12-01 has a week of readings after that: check the
+    date` means that the failure is probably being blamed on the replacement.
+  - `… but was last read on 2025-12-08: check the date` means that the name is missing from the last
+    three files before the day of the failure.
+- `host4/bay4 started again on 2026-01-01, with no failure listed: check its readings` names a
+  waiting disk that isn't retired. One bad reading, such as a row of zeros, looks like a replacement
+  and hides a disk for a week. Add a corrected file for that day, or list the failure.
+- `disks still waiting for 7 days of readings: 2` counts the disks that are too new to predict.
 
 ## Limits
 Nothing warns of these, unless it says so here.
@@ -151,116 +128,48 @@ Nothing warns of these, unless it says so here.
   by mistake, restore the history, or build it again from the counter files.
 - **A stray quote can swallow rows,** in either kind of file. If a cell opens with one, all up to
   the next quote is part of that cell, as happens with ditto marks in a column of notes.
+- **A counter file that's cut between rows** looks like a night with fewer disks.
+- **A used spare** whose reallocated sectors and hours are both at least the old disk's is taken for
+  that disk, even if its failure is listed. So it doesn't wait a week, and its first predictions and
+  its blanks draw on the old disk's readings.
+- **Training is slow.** `predict` takes about 3 seconds for a year of 200 disks, but about 70
+  seconds and 1.4 GB for five years of 1,000. `replay` takes under two minutes on those.
 
-## What's proved, and what isn't
-### Proved
-**Adding files**
-- A counter file that doesn't end with a line break is refused.
-- Otherwise, if its cells are all valid, it's accepted exactly when it has a row, one date, no disk
-  twice, and no date after tomorrow. Each row becomes its own disk's reading.
-- An accepted counter file gives as many readings as it has rows below its heading.
-- `add` saves nothing until it has read every file, and then saves them all in one update. Each day
-  is left with exactly the readings of the last file for it, and no other day changes.
-- When a file replaces a day, every disk that loses its reading is counted.
-- An `add` that succeeds warns of each file that has a blank, and of each that's counted as dropping
-  readings. One that fails gives no warning.
-- A saved history reads back as it was. `add` won't save over a file that doesn't read as a history,
-  and no other command writes any file.
+## What's proved, and what's only tested
+These are **proved**, from the point where a file has been read as CSV, for runs that don't panic or
+run out of memory:
+- Each row of an accepted counter file becomes its own disk's reading, and each blank stands for the
+  value that's given above.
+- `add` leaves each day with exactly the readings of the last file for it, and changes no other day.
+  It never saves over a file that doesn't read as a history, and no other command writes a file.
+- A disk's history starts again exactly when its reallocated sectors or power-on hours fall.
+- Unless `predict` fails, a disk gets a prediction exactly when it has seven days of readings since
+  then, and isn't listed as failing on or after the last of them. Its probability is Python's
+  answer, rounded, for its own last seven readings.
+- `predict` only fails over a file, printing or Python, or if it has too little to learn from.
+- The model is trained on exactly those weeks of readings whose outcome is known, and a failure is
+  only put down to the disk of that name that was last read before it.
+- A disk is listed exactly when its probability is at or above the threshold, likeliest first.
+- No night of a replay uses a later reading or failure. Each disk gets one outcome at most, as in
+  the table above, and the totals count those outcomes.
+- Each warning is given when it's due, by an `add` that succeeds or by a command that has read its
+  files, with the exceptions below.
 
-**Blanks**
-- Each row in the history is a reading, with the numbers that it gave. A blank has the disk's latest
-  value on an earlier day since it was replaced, or else 0 or 35. No later day comes into it.
-- A new disk's readings are just what they'd be if no disk had had its name before it.
-- Writing in what any of the blanks stand for changes no reading. That the commands then print the
-  same, in whatever order the files were added, is only tested.
+That Python's answer is between 0 and 1 is **checked on every call.** If it isn't, the program stops
+with exit code 101, and lists nothing.
 
-**Who gets a prediction**
-- A disk's history starts again exactly where its reallocated sectors or power-on hours fall from
-  one reading to the next.
-- A disk gets no prediction until it has readings from seven separate days since then. From then on
-  it gets exactly one, unless it's listed as having failed on or after the day of its last reading.
-- Its probability is Python's answer, give or take rounding, for a summary of its own last seven
-  readings. None of those is from before its history started again.
-- `predict` only fails if a file is bad or can't be read, if it can't print, if Python fails, or if
-  a disk is due a prediction and there's no failure or no survivor to learn from.
+The rest is **only tested:**
+- Reading the command line, today's date and CSV is only tested, including which cells are blank and
+  that no row of failures is lost. So are the output of `disks` and the printing of the tables.
+- Tests check that the history is saved whole or not at all, through crashes, power cuts and runs at
+  the same time. They also check that damage is noticed, that an earlier release's history opens,
+  and that the order of adding files changes no answer.
+- The warnings' words, numbers and order are only tested. So is that none is a false alarm, that a
+  failure gets the right one of its three, and that the count of dropped readings gets from the save
+  to its warning. The warning of a week of readings after a failure and the count of waiting disks
+  have no proof at all.
+- The Python is tested against a plain fit that's written in Stet. The model has only been tried on
+  made-up disks, and its probabilities are only as good as the failures that it has seen.
 
-**What the model learns from**
-- A list of failures whose cells are all valid is accepted, whole, exactly when it has no date after
-  tomorrow.
-- A failure is put down to the disk of that name that was last read before that day, and no other.
-- The model is trained once, on one example for each reading, from a disk's seventh on, whose
-  outcome is known. It *failed soon* if the disk's first failure came after that day and within the
-  horizon (`--within`). It *survived* if that failure came later, or if there's none and the disk
-  was read again at least the horizon later. There are no other examples.
-
-**The list**
-- A disk is listed exactly when its probability is at or above the threshold, and only once. The
-  likeliest come first, and those that tie are in order of name.
-- When `predict` succeeds, that list is all that it prints on standard output. Each row has its own
-  disk's name, probability and last day.
-
-**Readings that stop or start again**
-- Once `predict` has read its files, and before it trains, it warns if the newest day is three or
-  more days old, and of each disk that's 3 to 30 days behind that day and not listed as failed.
-- It also names each waiting disk that replaced one to which no listed failure belongs, unless it's
-  over 30 days behind. So a name that has seven readings, isn't retired and isn't on the list of
-  failures always gets a prediction or that warning, if `predict` succeeds.
-
-**Late failures**
-- Before they train, `predict` and `replay` warn of each failure whose name has no reading before
-  its day, or is missing from the last three files before it.
-
-**Replays**
-- The model is trained once, as for `predict`, on the readings and failures dated on or before
-  `--from`. `replay` fails if there's no night from then on, or no failure or no survivor to learn
-  from. Otherwise it only fails as `predict` does, over a file, printing or Python.
-- On each night, the rules under "Who gets a prediction" decide which disks get a probability, and
-  from which readings. No reading or failure that's dated after that night comes into it.
-- Each disk is judged once, unless it had failed by `--from`, and by its own earliest failure up to
-  the newest day. None is judged by a night on which another disk had its name.
-- Its outcome, the night that it's listed from and its days of warning are as the table above says.
-  A lower threshold never loses a catch or shortens that disk's warning.
-- Each distinct threshold gets one set of totals, lowest first, which count those outcomes and give
-  their median warning. Putting the totals, or the disks of `--by-disk`, into rows is only tested.
-
-### Where the proofs stop
-- Apart from that count of a counter file's rows, they begin once a file has been read as CSV. If a
-  heading repeats a name, its ignored columns are renamed before the count, and that this changes no
-  row is only tested. So is that no failure is lost in reading the list, and that a cut just after a
-  line break in a quoted cell is refused.
-- They only know of a replacement by its counters. A used disk whose reallocated sectors and hours
-  are both at least those of the old one is taken for the same disk, even if the old one's failure
-  is listed. So it doesn't wait a week, it's judged at first by the old one's readings, and its
-  blanks may stand for the old one's values.
-- They take both kinds of file at their word, even if a date is wrong, a failure names the wrong
-  disk, or a counter file was cut between rows.
-- They end at the call that saves the history. That it's saved whole or not at all, through crashes,
-  power cuts and runs at the same time, is only tested. So is that its checksum catches damage, and
-  that the counts of dropped readings get from the save to the warnings unchanged. An `add` that's
-  killed or fails in the last instant of its save may have dropped readings without the warning.
-- They're about runs that don't panic or run out of memory.
-
-### Checked on every call
-Each probability that Python returns is between 0 and 1. If one isn't, the program stops with exit
-code 101, and lists nothing.
-
-### Only tested
-The command line, today's date, reading CSV and which of its cells are blank, opening an earlier
-release's history, the output of `disks`, the table's layout, and that a probability prints as the
-very number that was compared with the threshold.
-
-Of the warnings above, it's only proved that they're given. Their order and what they say, including
-their names, dates and numbers, are only tested, as is that none is repeated or a false alarm. So
-are the warning of a disk that lasts a week after its failure, the count of waiting disks, and that
-`replay` gives no warnings but those about failures.
-
-All of the Python is only tested too, against a plain fit that's written in Stet. The model has only
-been tried on made-up disks, and its probabilities are only as good as the failures that it has seen.
-
-## Speed
-A year of 200 disks takes about 3 seconds to predict from. Five years of 1,000 disks takes about 70
-seconds and 1.4 GB, Python included, with nearly all of that time in training.
-
-Replaying the last six months of those 200 disks takes about a second, and trying all 10,001
-thresholds adds less than another. For the 1,000 disks, the last six months take under two minutes,
-most of it in training, and the last four and a half years about 40 seconds.
+`stet prove --list-claims` prints every claim, and `stet test --scripts` runs the tests.
+[NOTES.md](NOTES.md) has the finer rules.
