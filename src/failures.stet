@@ -150,7 +150,6 @@ pub proof fn none_is_lost(failure: DiskFailure, lives: [Life]) {
   claim any at in 0..lives.size { day_of([failure], failure.disk, lives, at) == failure.date }
 
   if lives.find_last_where(life => life.first().day < failure.date) is some(at) {
-    prove is_owner(failure, failure.disk, lives, at)
     prove day_of([failure], failure.disk, lives, at) == failure.date
   }
 }
